@@ -1,0 +1,33 @@
+// The arithmetic that takes one number from one unit to another.
+
+import ./catalog { Factor }
+
+pub type Conversion = unchanged | linear(times: F64, plus: F64, over: F64)
+
+// Returns none if the factors are so far apart that an F64 can't hold their ratio.
+pub fn between(source: Factor, target: Factor) -> Conversion? {
+  // Joining the factors first, and dividing last, keeps round numbers round: 100 degC is exactly
+  // 212 degF, where going by way of kelvin would give 211.99999999999994.
+  times = source.times * target.over
+  over = source.over * target.times
+  plus = source.plus * target.over - target.plus * source.over
+  if not is_usable(times) or not is_usable(over) { return none }
+  if times == over and plus == 0.0 { return :unchanged }
+
+  // Dividing all three by a power of two rounds nothing. It brings `times` below 1, so that a huge
+  // value can't overflow on the way to a result that fits.
+  (fraction, exponent) = times.frexp()
+  scaled_plus = plus.ldexp(-exponent)
+  scaled_over = over.ldexp(-exponent)
+  if not scaled_plus.is_finite() or not is_usable(scaled_over) { return none }
+  :linear(times: fraction, plus: scaled_plus, over: scaled_over)
+}
+
+fn is_usable(multiplier: F64) -> Bool { F64.smallest_normal() <= multiplier <= F64.max_value() }
+
+pub fn Conversion.apply(self, value: F64) -> F64 {
+  match self {
+    :unchanged => value
+    :linear(times, plus, over) => (value * times + plus) / over
+  }
+}
