@@ -1,0 +1,33 @@
+// What a walk through a type finds, before any value is looked at.
+
+import ./declaration { Declaration }
+
+// A path has `[]` for the items of an array, as in `probes[].depth`.
+pub data Field { path: Text, declaration: Declaration }
+
+pub data Survey {
+  declared: List<Field> = [],
+  undeclared: List<Text> = [],
+  open_types: List<Text> = [],  // The types that the walk is inside of.
+}
+
+pub fn Survey.add_number(edit self, path: Str, declaration: Declaration?) {
+  match declaration {
+    some(found) => @declared.push(Field { path, declaration: found })
+    none => @undeclared.push(path)
+  }
+}
+
+// Returns false if the walk is already inside this type. Stopping there lists each field of a type
+// that contains itself once, at its shortest path.
+pub fn Survey.enter(edit self, type_name: Str) -> Bool {
+  if @open_types.has(type_name) { return false }
+  @open_types.push(type_name)
+  true
+}
+
+pub fn Survey.leave(edit self) { _ = @open_types.pop() }
+
+pub fn field_path(parent: Str, name: Str) -> Text {
+  if parent.is_empty() { name } else { "{parent}.{name}" }
+}

@@ -1,0 +1,65 @@
+// Which types are refused, and which paths a refusal names.
+
+import units { Measured, unit }
+
+data Declared { name: Text, depth: F64, spare: F64?, trace: List<[F64; 2]>, ph: F64 }
+
+Declared is Measured {
+  depth as unit(:length, "m")
+  spare as unit(:length, "m")
+  trace as unit(:temperature, "K")
+  ph as units.unitless
+}
+
+test "a type whose numbers all have units is accepted" {
+  units.check<Declared>()
+  units.check<List<Declared?>>()
+}
+
+data Inner { label: Text, good: F64, bad: F64 }
+Inner is Measured { good as unit(:mass, "kg") }
+
+// It has no line of its own, so none of its numbers has a unit.
+data Bare { is_on: Bool, level: F64? }
+
+data Outer {
+  plain: F64,
+  good: F64,
+  maybe: F64?,
+  many: List<F64>,
+  grid: [[F64?; 2]; 2],
+  pair: (Text, F64),
+  inner: Inner,
+  maybe_inner: Inner?,
+  inners: List<List<Inner>>,
+  bare: Bare,
+  declared: Declared,
+}
+
+Outer is Measured { good as unit(:length, "m") }
+
+test "a refusal lists exactly the numeric fields that have no unit" {
+  expect units.check<Outer>() fails :missing_units([
+    "plain", "maybe", "many[]", "grid[][]", "pair.1", "inner.bad", "maybe_inner.bad",
+    "inners[][].bad", "bare.level",
+  ])
+}
+
+data Covering { bare: Bare }
+Covering is Measured { bare as unit(:length, "m") }
+
+test "a unit on a record doesn't excuse the fields inside it" {
+  expect units.check<Covering>() fails :missing_units(["bare.level"])
+}
+
+data Assembly { mass: F64, parts: List<Assembly>, crates: List<Crate> }
+data Crate { width: F64, contents: List<Assembly> }
+
+test "a type that contains itself has each field listed once" {
+  expect units.check<Assembly>() fails :missing_units(["mass", "crates[].width"])
+}
+
+test "a refusal's message names each path" {
+  failure: units.Failure = :missing_units(["a", "b[].c"])
+  expect "{failure}" == "no unit is declared for a, b[].c"
+}
