@@ -6,6 +6,9 @@ import ./src/catalog
 import ./src/declaration
 import ./src/failure
 import ./src/measured
+import ./src/routes
+import ./src/spot
+import ./src/systems
 
 // A record declares its fields' units in a line for this, as in
 // `Probe is Measured { depth as unit(:length, "m") }`.
@@ -13,7 +16,10 @@ pub trait Measured = measured.Measured
 
 pub type Declaration = declaration.Declaration
 pub type Dimension = catalog.Dimension
+pub type System = systems.System
 pub type Failure = failure.Failure
+pub type BadField = failure.BadField
+pub type FieldProblem = failure.FieldProblem
 
 // Declares that a field measures `dimension`, in the unit called `name`.
 pub fn unit(take dimension: Dimension, name: Str) -> Declaration {
@@ -26,8 +32,23 @@ pub const count: Declaration = declaration.of(none)
 // Declares a pure number, such as a ratio or a pH, which is left as it is.
 pub const unitless: Declaration = declaration.of(none)
 
-// Checks a type without converting anything.
+// Each field is in the unit that it declares.
+pub const as_declared: System = systems.as_declared
+
+// Metres, kilograms, kelvin and so on.
+pub const si: System = systems.si
+
+// Feet, pounds, degrees Fahrenheit and so on.
+pub const us_customary: System = systems.us_customary
+
+// Checks a type's declarations without converting anything.
 pub fn check<T: Measured>() fails Failure {
-  found = measured.survey_of<T>
-  if not found.undeclared.is_empty() { fail :missing_units(found.undeclared) }
+  _ = routes.plan(measured.survey_of<T>, as_declared, as_declared)
+}
+
+// Returns a record, whose numbers are in the system `from`, with its numbers in the system `to`.
+// A record doesn't remember which system it's in, so `from` has no default that could be wrong.
+pub fn convert<T: Measured>(record: T, from: System, to: System) -> T fails Failure {
+  planned = routes.plan(measured.survey_of<T>, from, to)
+  measured.convert(record, spot.root(planned))
 }

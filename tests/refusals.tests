@@ -63,3 +63,31 @@ test "a refusal's message names each path" {
   failure: units.Failure = :missing_units(["a", "b[].c"])
   expect "{failure}" == "no unit is declared for a, b[].c"
 }
+
+data Absent { good: F64, maybe: F64?, many: List<Inner> }
+Absent is Measured { good as unit(:length, "m") }
+
+test "a type is refused even if the value has none of the fields at fault" {
+  record = Absent { good: 1.0, maybe: none, many: [] }
+  expect units.convert(record, units.si, each(units.si, units.us_customary)) fails :missing_units([
+    "maybe", "many[].bad",
+  ])
+}
+
+data Misspelled { depth: F64, good: F64, rise: F64? }
+
+Misspelled is Measured {
+  depth as unit(:length, "meter")
+  good as unit(:temperature, "degC")
+  rise as unit(:temperature_difference, "degC")
+}
+
+test "each unit has to exist, and to measure its field's dimension" {
+  expect message_of<Misspelled>()
+    == "depth: there's no unit called meter; rise: degC measures temperature, not temperature difference"
+}
+
+fn message_of<T: Measured>() -> Text {
+  units.check<T>() catch failure { return "{failure}" }
+  "accepted"
+}

@@ -1,0 +1,54 @@
+// Unit systems.
+
+import ./catalog { Dimension }
+import ./declaration { Unit }
+
+// Says which unit the values of each dimension are in.
+pub type System { units: Map<Dimension, Text>, falls_back_to_declared: Bool }
+
+// A system with just these units. A field of any other dimension is refused.
+pub fn System.of(units: [(Dimension, Str)]) -> System {
+  System {
+    units: Map.of(units, ((dimension, name)) => (dimension, Text(name))),
+    falls_back_to_declared: false,
+  }
+}
+
+// Returns the same system, but with the unit `name` for one dimension.
+pub fn System.using(self, take dimension: Dimension, name: Str) -> System {
+  var system = copy self
+  system.units[dimension] = name
+  system
+}
+
+// The name of the unit that this system has for a field that's declared in `declared`.
+internal fn System.unit_for(self, declared: Unit) -> Text? {
+  if @units.get(declared.dimension) is some(name) { return name }
+  if @falls_back_to_declared { declared.name } else { none }
+}
+
+pub const as_declared = System { units: Map(), falls_back_to_declared: true }
+
+// Each dimension, with its SI unit and its US customary unit.
+const standard_units: [(Dimension, Str, Str)] = [
+  (:length, "m", "ft"),
+  (:area, "m2", "ft2"),
+  (:volume, "m3", "ft3"),
+  (:mass, "kg", "lb"),
+  (:time, "s", "s"),
+  (:angle, "rad", "deg"),
+  (:temperature, "K", "degF"),
+  (:temperature_difference, "delta_K", "delta_degF"),
+  (:speed, "m/s", "ft/s"),
+  (:acceleration, "m/s2", "ft/s2"),
+  (:flow, "m3/s", "ft3/s"),
+  (:density, "kg/m3", "lb/ft3"),
+  (:force, "N", "lbf"),
+  (:torque, "N*m", "lbf*ft"),
+  (:pressure, "Pa", "psi"),
+  (:energy, "J", "Btu"),
+  (:power, "W", "hp"),
+]
+
+pub const si = System.of(standard_units.map(((dimension, name, _)) => (dimension, name)))
+pub const us_customary = System.of(standard_units.map(((dimension, _, name)) => (dimension, name)))
