@@ -16,6 +16,7 @@ pub trait Measured = measured.Measured
 
 pub type Declaration = declaration.Declaration
 pub type Dimension = catalog.Dimension
+pub type Factor = catalog.Factor
 pub type System = systems.System
 pub type Failure = failure.Failure
 pub type BadField = failure.BadField
@@ -41,14 +42,23 @@ pub const si: System = systems.si
 // Feet, pounds, degrees Fahrenheit and so on.
 pub const us_customary: System = systems.us_customary
 
+// The lookup that adds no units.
+pub fn no_custom_units(_name: Str) -> Factor? { none }
+
 // Checks a type's declarations without converting anything.
-pub fn check<T: Measured>() fails Failure {
-  _ = routes.plan(measured.survey_of<T>, as_declared, as_declared)
+pub fn check<T: Measured>(lookup: readonly fn(Str) -> Factor? = no_custom_units) fails Failure {
+  _ = routes.plan(measured.survey_of<T>, as_declared, as_declared, lookup)
 }
 
 // Returns a record, whose numbers are in the system `from`, with its numbers in the system `to`.
 // A record doesn't remember which system it's in, so `from` has no default that could be wrong.
-pub fn convert<T: Measured>(record: T, from: System, to: System) -> T fails Failure {
-  planned = routes.plan(measured.survey_of<T>, from, to)
+// `lookup` defines units of the caller's own, and returns none for any other name.
+pub fn convert<T: Measured>(
+  record: T,
+  from: System,
+  to: System,
+  lookup: readonly fn(Str) -> Factor? = no_custom_units,
+) -> T fails Failure {
+  planned = routes.plan(measured.survey_of<T>, from, to, lookup)
   measured.convert(record, spot.root(planned))
 }

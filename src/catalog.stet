@@ -53,6 +53,11 @@ Dimension is Shown {
 // A ratio of whole numbers avoids rounding the definition, so that 12 in is exactly 1 ft.
 pub data Factor { dimension: Dimension, times: F64, over: F64 = 1.0, plus: F64 = 0.0 }
 
+// Any other factor would lose the values, or turn a range upside down.
+internal fn Factor.is_valid(self) -> Bool {
+  0.0 < @times < F64.infinity() and 0.0 < @over < F64.infinity() and @plus.is_finite()
+}
+
 fn ratio(dimension: Dimension, times: F64, over: F64 = 1.0) -> Factor {
   Factor { dimension, times, over }
 }

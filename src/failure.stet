@@ -13,6 +13,8 @@ pub type FieldProblem =
   | unknown_unit(Text)
   | wrong_dimension(unit: Text, expected: Dimension, actual: Dimension)
   | not_in_system(Dimension)
+  | bad_factor(Text)           // The lookup's factor for this unit isn't positive and finite.
+  | too_far_apart(Text, Text)  // No F64 can hold the ratio of these two units.
 
 Failure is Shown {
   fn text(self) -> Text {
@@ -29,6 +31,8 @@ FieldProblem is Shown {
       :unknown_unit(name) => "there's no unit called {name}"
       :wrong_dimension(unit, expected, actual) => "{unit} measures {actual}, not {expected}"
       :not_in_system(dimension) => "one of the systems has no unit of {dimension}"
+      :bad_factor(name) => "the factor for {name} isn't positive and finite"
+      :too_far_apart(one, other) => "the ratio of {one} to {other} is too large or too small"
     }
   }
 }

@@ -1,6 +1,6 @@
 // Works out, before any value is touched, how each declared unit gets from one system to another.
 
-import ./catalog { Dimension, Factor }
+import ./catalog { Factor }
 import ./conversion { Conversion }
 import ./declaration { Unit }
 import ./failure { BadField, Failure, FieldProblem }
@@ -12,13 +12,18 @@ pub data Route { target_unit: Text, conversion: Conversion }
 // Has a route for each unit that a type declares, by the unit's name.
 pub type Routes = Map<Text, Route>
 
-pub fn plan(found: Survey, source: System, target: System) -> Routes fails Failure {
+pub fn plan(
+  found: Survey,
+  source: System,
+  target: System,
+  lookup: readonly fn(Str) -> Factor?,
+) -> Routes fails Failure {
   if not found.undeclared.is_empty() { fail :missing_units(found.undeclared) }
 
-  var routes = Routes(), bad = List<BadField>()
+  var answers = Answers(), routes = Routes(), bad = List<BadField>()
   for field in found.declared {
     unit = field.declaration.unit else continue
-    routes[unit.name] = route(unit, source, target) catch problem {
+    routes[unit.name] = route(unit, source, target, edit answers, lookup) catch problem {
       bad.push(BadField { path: field.path, problem })
       continue
     }
@@ -28,24 +33,38 @@ pub fn plan(found: Survey, source: System, target: System) -> Routes fails Failu
   routes
 }
 
-fn route(unit: Unit, source: System, target: System) -> Route fails FieldProblem {
-  _ = factor(unit.name, unit.dimension)
+// The lookup is asked about each name once, so that a unit can't change size within a record.
+type Answers = Map<Text, Factor?>
+
+fn route(
+  unit: Unit,
+  source: System,
+  target: System,
+  edit answers: Answers,
+  lookup: readonly fn(Str) -> Factor?,
+) -> Route fails FieldProblem {
+  _ = factor(unit, edit answers, lookup)
   source_unit = source.unit_for(unit) else fail :not_in_system(unit.dimension)
   target_unit = target.unit_for(unit) else fail :not_in_system(unit.dimension)
-  source_factor = factor(source_unit, unit.dimension)
-  target_factor = factor(target_unit, unit.dimension)
+  source_factor = factor(source_unit, edit answers, lookup)
+  target_factor = factor(target_unit, edit answers, lookup)
   Route {
-    target_unit,
+    target_unit: target_unit.name,
     conversion: conversion.between(source_factor, target_factor)
-      else panic("built-in units are close"),
+      else fail :too_far_apart(source_unit.name, target_unit.name),
   }
 }
 
-fn factor(name: Str, expected: Dimension) -> Factor fails FieldProblem {
-  found = catalog.built_in(name) else fail :unknown_unit(name)
-  if found.dimension != expected {
-    fail :wrong_dimension(unit: name, expected: expected, actual: found.dimension)
+fn factor(unit: Unit, edit answers: Answers, lookup: readonly fn(Str) -> Factor?) -> Factor
+    fails FieldProblem {
+  // The caller's units come first, so that a new built-in name can't change what theirs mean.
+  answer =
+    answers.get_or_insert_by(unit.name, () => lookup(unit.name) else catalog.built_in(unit.name))
+  found = answer else fail :unknown_unit(unit.name)
+  if found.dimension != unit.dimension {
+    fail :wrong_dimension(unit: unit.name, expected: unit.dimension, actual: found.dimension)
   }
 
+  if not found.is_valid() { fail :bad_factor(unit.name) }
   found
 }

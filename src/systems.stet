@@ -21,10 +21,10 @@ pub fn System.using(self, take dimension: Dimension, name: Str) -> System {
   system
 }
 
-// The name of the unit that this system has for a field that's declared in `declared`.
-internal fn System.unit_for(self, declared: Unit) -> Text? {
-  if @units.get(declared.dimension) is some(name) { return name }
-  if @falls_back_to_declared { declared.name } else { none }
+// The unit that this system has for a field that's declared in `declared`.
+internal fn System.unit_for(self, declared: Unit) -> Unit? {
+  if @units.get(declared.dimension) is some(name) { return Unit { ..declared, name } }
+  if @falls_back_to_declared { declared } else { none }
 }
 
 pub const as_declared = System { units: Map(), falls_back_to_declared: true }
