@@ -21,6 +21,8 @@ pub type System = systems.System
 pub type Failure = failure.Failure
 pub type BadField = failure.BadField
 pub type FieldProblem = failure.FieldProblem
+pub type BadValue = failure.BadValue
+pub type ValueProblem = failure.ValueProblem
 
 // Declares that a field measures `dimension`, in the unit called `name`.
 pub fn unit(take dimension: Dimension, name: Str) -> Declaration {

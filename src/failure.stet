@@ -6,6 +6,7 @@ import ./catalog { Dimension }
 pub type Failure =
   | missing_units(List<Text>)   // The paths of the numeric fields that declare no unit.
   | bad_fields(List<BadField>)  // These fields can't be converted, whatever their values.
+  | bad_values(List<BadValue>)  // The type is fine, but these values aren't.
 
 pub data BadField { path: Text, problem: FieldProblem }
 
@@ -16,11 +17,19 @@ pub type FieldProblem =
   | bad_factor(Text)           // The lookup's factor for this unit isn't positive and finite.
   | too_far_apart(Text, Text)  // No F64 can hold the ratio of these two units.
 
+// The path has each index, as in `probes[2].depth`.
+pub data BadValue { path: Text, problem: ValueProblem }
+
+pub type ValueProblem =
+  | does_not_fit(F64)  // The field's type can't hold this converted value.
+  | breaks_rule(Text)  // The converted value doesn't meet this `where` or claim of its type.
+
 Failure is Shown {
   fn text(self) -> Text {
     match self {
       :missing_units(paths) => "no unit is declared for {paths.join(", ")}"
       :bad_fields(fields) => fields.map(field => "{field.path}: {field.problem}").join("; ")
+      :bad_values(values) => values.map(value => "{value.path}: {value.problem}").join("; ")
     }
   }
 }
@@ -33,6 +42,15 @@ FieldProblem is Shown {
       :not_in_system(dimension) => "one of the systems has no unit of {dimension}"
       :bad_factor(name) => "the factor for {name} isn't positive and finite"
       :too_far_apart(one, other) => "the ratio of {one} to {other} is too large or too small"
+    }
+  }
+}
+
+ValueProblem is Shown {
+  fn text(self) -> Text {
+    match self {
+      :does_not_fit(value) => "the field can't hold {value}"
+      :breaks_rule(rule) => "the converted value breaks its type's rule: {rule}"
     }
   }
 }

@@ -1,7 +1,9 @@
 // How each kind of type is walked.
 
-import type_parts { Array, Optional }
+import type_parts { Array, Optional, Rule }
 import ./declaration { Declaration }
+import ./failure { BadValue, Failure, ValueProblem }
+import ./numbers { Numeric }
 import ./spot { Spot }
 import ./survey { Survey, field_path }
 
@@ -11,7 +13,9 @@ pub trait Measured: Owned + Copy reads, builds {
   note Declaration
 
   internal survey(path: Str, declaration: Declaration?, edit found: Survey) uses nothing
-  internal converted(self, at: Spot) -> Self uses nothing
+
+  // Carries on after a bad value, so that all of them are reported. The result is then of no use.
+  internal converted(self, at: Spot, edit bad: List<BadValue>) -> Self uses nothing
 }
 
 // A type that holds no measurement, and is copied as it is.
@@ -20,16 +24,6 @@ pub trait Untouched: Owned + Copy {}
 Text is Untouched
 Char is Untouched
 Bool is Untouched
-
-trait Numeric: Plain {
-  to_float(self) -> F64 uses nothing
-  from_float(value: F64) -> Self uses nothing
-}
-
-F64 is Numeric {
-  fn to_float(self) -> F64 { self }
-  fn from_float(value: F64) -> F64 { value }
-}
 
 // This is worked out when the program is built.
 pub const survey_of<T: Measured>: Survey = make_survey<T>()
@@ -40,12 +34,17 @@ fn make_survey<T: Measured>() -> Survey {
   found
 }
 
-pub fn convert<T: Measured>(value: T, at: Spot) -> T { value.converted(at) }
+pub fn convert<T: Measured>(value: T, at: Spot) -> T fails Failure {
+  var bad = List<BadValue>()
+  converted = value.converted(at, edit bad)
+  if not bad.is_empty() { fail :bad_values(bad) }
+  converted
+}
 
 every Untouched is Measured {
   fn survey(_path: Str, _declaration: Declaration?, edit _found: Survey) {}
 
-  fn converted(self, _at: Spot) -> Self { self }
+  fn converted(self, _at: Spot, edit _bad: List<BadValue>) -> Self { self }
 }
 
 every Numeric is Measured {
@@ -53,7 +52,12 @@ every Numeric is Measured {
     found.add_number(path, declaration)
   }
 
-  fn converted(self, at: Spot) -> Self { Self.from_float(at.convert(@to_float())) }
+  fn converted(self, at: Spot, edit bad: List<BadValue>) -> Self {
+    numbers.convert(self, at.route) catch problem {
+      bad.push(at.report(problem))
+      self
+    }
+  }
 }
 
 Optional<T: Measured> is Measured {
@@ -61,8 +65,8 @@ Optional<T: Measured> is Measured {
     T.survey(path, declaration, edit found)
   }
 
-  fn converted(self, at: Spot) -> T? {
-    if self is some(value) { some(value.converted(at)) } else { none }
+  fn converted(self, at: Spot, edit bad: List<BadValue>) -> T? {
+    if self is some(value) { some(value.converted(at, edit bad)) } else { none }
   }
 }
 
@@ -71,7 +75,12 @@ List<T: Measured> is Measured {
     T.survey("{path}[]", declaration, edit found)
   }
 
-  fn converted(self, at: Spot) -> List<T> { @map(item => item.converted(at)) }
+  fn converted(self, at: Spot, edit bad: List<BadValue>) -> List<T> {
+    var items = List<T>()
+    items.reserve(@size)
+    for index, item in self { items.push(item.converted(at.item(index), edit bad)) }
+    items
+  }
 }
 
 Array<T: Measured, n> is Measured {
@@ -79,9 +88,9 @@ Array<T: Measured, n> is Measured {
     T.survey("{path}[]", declaration, edit found)
   }
 
-  fn converted(self, at: Spot) -> [T; n] {
+  fn converted(self, at: Spot, edit bad: List<BadValue>) -> [T; n] {
     var items = copy self
-    for index, item in self { items[index] = item.converted(at) }
+    for index, item in self { items[index] = item.converted(at.item(index), edit bad) }
     items
   }
 }
@@ -93,8 +102,10 @@ every tuple type is Measured {
     }
   }
 
-  fn converted(self, at: Spot) -> Self {
-    Self { for part<F> => self[part].converted(at) } catch _ { panic("a tuple has no rules") }
+  fn converted(self, at: Spot, edit bad: List<BadValue>) -> Self {
+    Self { for part<F> => self[part].converted(at.position(part.index), edit bad) } catch _ {
+      panic("a tuple has no rules")
+    }
   }
 }
 
@@ -105,9 +116,38 @@ every record of Measured is Measured {
     found.leave()
   }
 
-  fn converted(self, at: Spot) -> Self {
-    Self { for part<F> => self[part].converted(at.field(part.note)) } catch _ {
-      panic("a record's own rules aren't reported yet")
+  fn converted(self, at: Spot, edit bad: List<BadValue>) -> Self {
+    earlier = bad.size
+    Self {
+      for part<F> => self[part].converted(at.field(part.name, part.note), edit bad)
+    } catch unmet {
+      // A bad field is left in its old unit, so a rule that it then breaks means nothing.
+      if bad.size == earlier { bad.push(broken(Self.facts.rules[unmet.rule], at)) }
+      self
     }
   }
+}
+
+// A refined or distinct type, a Box or a Frozen.
+every wrapper of Measured is Measured {
+  fn survey(path: Str, declaration: Declaration?, edit found: Survey) {
+    if not found.enter(Self.facts.full_name) { return }
+    for part<F> in Self { F.survey(path, declaration, edit found) }
+    found.leave()
+  }
+
+  fn converted(self, at: Spot, edit bad: List<BadValue>) -> Self {
+    earlier = bad.size
+    Self { for part<F> => self[part].converted(at, edit bad) } catch unmet {
+      if bad.size == earlier { bad.push(broken(Self.facts.rules[unmet.rule], at)) }
+      self
+    }
+  }
+}
+
+// A record's rule that only puts bounds on one field is reported at that field.
+fn broken(rule: Rule, at: Spot) -> BadValue {
+  problem = ValueProblem.breaks_rule(rule.message else rule.source)
+  field = rule.range?.part else ""
+  if field.is_empty() { at.report(problem) } else { at.field(field, none).report(problem) }
 }

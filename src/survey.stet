@@ -29,5 +29,12 @@ pub fn Survey.enter(edit self, type_name: Str) -> Bool {
 pub fn Survey.leave(edit self) { _ = @open_types.pop() }
 
 pub fn field_path(parent: Str, name: Str) -> Text {
-  if parent.is_empty() { name } else { "{parent}.{name}" }
+  var path = Text(parent)
+  add_field(edit path, name)
+  path
+}
+
+pub fn add_field(edit path: Text, name: Str) {
+  if not path.is_empty() { path.push('.') }
+  path.add(name)
 }

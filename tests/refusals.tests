@@ -91,3 +91,13 @@ fn message_of<T: Measured>() -> Text {
   units.check<T>() catch failure { return "{failure}" }
   "accepted"
 }
+
+type Positive = F64 where it > 0.0
+type Chain = distinct List<(F64, Chain)>
+data Wrapped { size: Positive, first: Box<Inner>, second: Frozen<Inner>, chain: Chain }
+
+test "a wrapper doesn't hide a number" {
+  expect units.check<Wrapped>() fails :missing_units([
+    "size", "first.bad", "second.bad", "chain[].0",
+  ])
+}
