@@ -6,6 +6,7 @@ import ./src/catalog
 import ./src/declaration
 import ./src/failure
 import ./src/measured
+import ./src/ranges
 import ./src/routes
 import ./src/spot
 import ./src/systems
@@ -17,6 +18,7 @@ pub trait Measured = measured.Measured
 pub type Declaration = declaration.Declaration
 pub type Dimension = catalog.Dimension
 pub type Factor = catalog.Factor
+pub type Range = ranges.Range
 pub type System = systems.System
 pub type Failure = failure.Failure
 pub type BadField = failure.BadField

@@ -1,10 +1,30 @@
 // What a numeric field says about itself.
 
 import ./catalog { Dimension }
+import ./ranges { Range }
 
 pub data Unit { dimension: Dimension, name: Text }
 
-// A count or a pure number has no unit, and is the same in every system.
-pub type Declaration { internal unit: Unit? }
+// A count or a pure number has no unit, and is the same in every system. The range is in `unit`.
+pub type Declaration { internal unit: Unit?, internal range: Range }
 
-pub fn of(take unit: Unit?) -> Declaration { Declaration { unit } }
+pub fn of(take unit: Unit?) -> Declaration { Declaration { unit, range: Range {} } }
+
+// Limits the field to a range, which is given in the field's declared unit and includes both ends.
+pub fn Declaration.between(self, low: F64, high: F64) -> Declaration {
+  require low <= high
+
+  Declaration { ..self, range: Range { low, high } }
+}
+
+pub fn Declaration.at_least(self, low: F64) -> Declaration {
+  require low <= (@range.high else F64.infinity())
+
+  Declaration { ..self, range: Range { ..@range, low } }
+}
+
+pub fn Declaration.at_most(self, high: F64) -> Declaration {
+  require (@range.low else -F64.infinity()) <= high
+
+  Declaration { ..self, range: Range { ..@range, high } }
+}

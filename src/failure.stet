@@ -1,6 +1,7 @@
 // Why a record wasn't converted.
 
 import ./catalog { Dimension }
+import ./ranges { Range }
 
 // Only the first of these that applies is given, with every path that it applies to.
 pub type Failure =
@@ -21,6 +22,8 @@ pub type FieldProblem =
 pub data BadValue { path: Text, problem: ValueProblem }
 
 pub type ValueProblem =
+  // The value and the range are both in `unit`, the converted one. It's empty for a count.
+  | out_of_range(value: F64, range: Range, unit: Text)
   | does_not_fit(F64)  // The field's type can't hold this converted value.
   | breaks_rule(Text)  // The converted value doesn't meet this `where` or claim of its type.
 
@@ -49,6 +52,8 @@ FieldProblem is Shown {
 ValueProblem is Shown {
   fn text(self) -> Text {
     match self {
+      :out_of_range(value, range, "") => "{value} should be {range}"
+      :out_of_range(value, range, unit) => "{value} {unit} should be {range} {unit}"
       :does_not_fit(value) => "the field can't hold {value}"
       :breaks_rule(rule) => "the converted value breaks its type's rule: {rule}"
     }

@@ -53,7 +53,7 @@ every Numeric is Measured {
   }
 
   fn converted(self, at: Spot, edit bad: List<BadValue>) -> Self {
-    numbers.convert(self, at.route) catch problem {
+    numbers.convert(self, at.route, at.range) catch problem {
       bad.push(at.report(problem))
       self
     }

@@ -7,7 +7,11 @@ import ./failure { BadField, Failure, FieldProblem }
 import ./survey { Survey }
 import ./systems { System }
 
-pub data Route { target_unit: Text, conversion: Conversion }
+// Values come from the source system's unit, but a range always comes from the declared one.
+pub data Route { target_unit: Text, for_values: Conversion, for_range: Conversion }
+
+// The route of a count or a pure number.
+pub const no_unit = Route { target_unit: "", for_values: :unchanged, for_range: :unchanged }
 
 // Has a route for each unit that a type declares, by the unit's name.
 pub type Routes = Map<Text, Route>
@@ -43,15 +47,17 @@ fn route(
   edit answers: Answers,
   lookup: readonly fn(Str) -> Factor?,
 ) -> Route fails FieldProblem {
-  _ = factor(unit, edit answers, lookup)
+  declared_factor = factor(unit, edit answers, lookup)
   source_unit = source.unit_for(unit) else fail :not_in_system(unit.dimension)
   target_unit = target.unit_for(unit) else fail :not_in_system(unit.dimension)
   source_factor = factor(source_unit, edit answers, lookup)
   target_factor = factor(target_unit, edit answers, lookup)
   Route {
     target_unit: target_unit.name,
-    conversion: conversion.between(source_factor, target_factor)
+    for_values: conversion.between(source_factor, target_factor)
       else fail :too_far_apart(source_unit.name, target_unit.name),
+    for_range: conversion.between(declared_factor, target_factor)
+      else fail :too_far_apart(unit.name, target_unit.name),
   }
 }
 

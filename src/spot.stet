@@ -2,23 +2,33 @@
 
 import ./declaration { Declaration }
 import ./failure { BadValue, ValueProblem }
-import ./routes { Route, Routes }
+import ./ranges { Range }
+import ./routes { Route, Routes, no_unit }
 import ./survey { add_field }
 
 // A spot only borrows its parent, so no path is written out unless a value has to be reported.
 pub type Spot {
   routes: read Routes,
-  pub readonly route: read Route?,  // This is none where the numbers have no unit.
+  pub readonly route: read Route,
+  pub readonly range: Range,
   parent: read Spot?,
   step: Step,
 }
 
 type Step = root | field(Str) | position(Int) | item(Int)
 
-pub fn root(routes: Routes) -> Spot { Spot { routes, route: none, parent: none, step: :root } }
+pub fn root(routes: Routes) -> Spot {
+  Spot { routes, route: no_unit, range: Range {}, parent: none, step: :root }
+}
 
 pub fn Spot.field(self, name: Str, declaration: Declaration?) -> Spot {
-  Spot { routes: @routes, route: route_for(@routes, declaration), parent: self, step: :field(name) }
+  Spot {
+    routes: @routes,
+    route: route_for(@routes, declaration),
+    range: declaration?.range else Range {},
+    parent: self,
+    step: :field(name),
+  }
 }
 
 // A member of a tuple.
@@ -27,13 +37,13 @@ pub fn Spot.position(self, index: Int) -> Spot { @inner(:position(index)) }
 pub fn Spot.item(self, index: Int) -> Spot { @inner(:item(index)) }
 
 fn Spot.inner(self, step: Step) -> Spot {
-  Spot { routes: @routes, route: @route, parent: self, step }
+  Spot { routes: @routes, route: @route, range: @range, parent: self, step }
 }
 
-fn route_for(routes: Routes, declaration: Declaration?) -> read Route? {
+fn route_for(routes: Routes, declaration: Declaration?) -> read Route {
   from routes
 
-  unit = try declaration?.unit
+  unit = declaration?.unit else return no_unit
   routes.get(unit.name) else panic("the survey found every declared unit")
 }
 

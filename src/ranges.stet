@@ -1,0 +1,44 @@
+// The range that a field declares, and how a converted value is held to it.
+
+import ./conversion { Conversion }
+
+// Both ends are inside the range. None means that there's no limit on that side.
+pub data Range { low: F64? = none, high: F64? = none }
+
+Range is Shown {
+  fn text(self) -> Text {
+    match (@low, @high) {
+      (some(low), some(high)) => "from {low} to {high}"
+      (some(low), none) => "at least {low}"
+      (none, some(high)) => "at most {high}"
+      (none, none) => "any number"
+    }
+  }
+}
+
+internal fn Range.converted(self, conversion: Conversion) -> Range {
+  Range {
+    low: @low.map(end => conversion.apply(end)),
+    high: @high.map(end => conversion.apply(end)),
+  }
+}
+
+// How far rounding may have moved a number: `fraction` of its size plus `offset`. The offset is for
+// scales with different zeros, since a value near 0 degC has the rounding of one near 273 K.
+pub data Slack { fraction: F64, offset: F64 }
+
+pub fn Slack.at(self, value: F64) -> F64 { @fraction * (value.abs() + @offset) }
+
+// Returns the value if it's in the range, or an end that it only misses by rounding. Without that,
+// a value at the very end of its range could be refused on its way back from another system.
+internal fn Range.admit(self, value: F64, slack: Slack) -> F64? {
+  if @low is some(low) and not (value >= low) {
+    return if low - value < slack.at(low) { low } else { none }
+  }
+
+  if @high is some(high) and not (value <= high) {
+    return if value - high < slack.at(high) { high } else { none }
+  }
+
+  value
+}

@@ -1,0 +1,102 @@
+// Declared ranges.
+
+import units { BadValue, Measured, Range, System, as_declared, convert, si, unit, us_customary }
+import ./helpers { reported }
+
+data Bath { depth: F64?, temperatures: List<F64>, ph: F64 = 7.0 }
+
+Bath is Measured {
+  depth as unit(:length, "in").between(6.0, 120.0)
+  temperatures as unit(:temperature, "degC").at_least(0.0).at_most(100.0)
+  ph as units.unitless.at_most(14.0)
+}
+
+data Lab { baths: List<Bath> }
+
+fn outside(path: Str, value: F64, range: Range, unit_name: Str) -> BadValue {
+  BadValue { path, problem: :out_of_range(value: value, range: range, unit: unit_name) }
+}
+
+test "a range is converted along with its value" {
+  bath = Bath { depth: 6.0, temperatures: [0.0, 100.0] }
+  expect convert(bath, as_declared, us_customary)
+    == Bath { depth: 0.5, temperatures: [32.0, 212.0] }
+}
+
+test "each value outside its range is reported with its path, in the converted unit" {
+  fine = Bath { depth: none, temperatures: [20.0] }
+  wrong = Bath { depth: 132.0, temperatures: [20.0, -5.0, 105.0], ph: 15.0 }
+  expect reported(() => convert(Lab { baths: [fine, wrong] }, as_declared, us_customary)) == [
+    outside("baths[1].depth", 11.0, Range { low: 0.5, high: 10.0 }, "ft"),
+    outside("baths[1].temperatures[1]", 23.0, Range { low: 32.0, high: 212.0 }, "degF"),
+    outside("baths[1].temperatures[2]", 221.0, Range { low: 32.0, high: 212.0 }, "degF"),
+    outside("baths[1].ph", 15.0, Range { high: 14.0 }, ""),
+  ]
+}
+
+test "a range stays in its declared unit whatever system the record comes from" {
+  bath = Bath { depth: none, temperatures: [200.0, 23.0] }
+  expect reported(() => convert(bath, us_customary, si))
+    == [outside("temperatures[1]", 268.15, Range { low: 273.15, high: 373.15 }, "K")]
+}
+
+test "where nothing is converted, the smallest step past an end is reported" {
+  depth = each(F64(120).nextafter(121.0), F64(6).nextafter(0.0))
+  expect reported(() => convert(Bath { depth, temperatures: [] }, as_declared, as_declared))
+    == [outside("depth", depth, Range { low: 6.0, high: 120.0 }, "in")]
+}
+
+test "a value that isn't finite is outside a range with two ends" {
+  bath = Bath { depth: each(F64.nan(), F64.infinity(), -F64.infinity()), temperatures: [] }
+  expect reported(() => convert(bath, as_declared, each(as_declared, si))).map(bad => bad.path)
+    == ["depth"]
+}
+
+// These ends are inexact in binary, and some lie near the zero of another scale.
+data Awkward { length: F64, cold: F64, thaw: F64 }
+
+Awkward is Measured {
+  length as unit(:length, "m").between(0.1, 100.3)
+  cold as unit(:temperature, "K").between(0.001, 255.37)
+  thaw as unit(:temperature, "degF").between(0.1, 32.01)
+}
+
+fn systems() -> List<System> {
+  [
+    as_declared,
+    si,
+    us_customary,
+    System.of([(:length, "mi"), (:temperature, "degC")]),
+    System.of([(:length, "um"), (:temperature, "degR")]),
+  ]
+}
+
+const ends = [
+  Awkward { length: 0.1, cold: 0.001, thaw: 0.1 },
+  Awkward { length: 100.3, cold: 255.37, thaw: 32.01 },
+]
+
+test "a value at the end of its range survives any chain of conversions" {
+  var record = each(ends), system = as_declared
+  for next in [each(systems()), each(systems()), each(systems()), as_declared, as_declared] {
+    record = convert(record, system, next)
+    system = next
+  }
+
+  expect 0.1 <= record.length <= 100.3 and 0.001 <= record.cold <= 255.37
+}
+
+test "a value just past the end of its range is reported in every system" {
+  past = each(
+    Awkward { length: 0.1 - 1e-13, cold: 0.001 - 1e-10, thaw: 0.1 - 1e-10 },
+    Awkward { length: 100.3 + 1e-10, cold: 255.37 + 1e-10, thaw: 32.01 + 1e-10 },
+  )
+  expect reported(() => convert(past, as_declared, each(systems()))).map(bad => bad.path)
+    == ["length", "cold", "thaw"]
+}
+
+test "a report's message has the path, the value and the range" {
+  bath = Bath { depth: 132.0, temperatures: [], ph: 15.0 }
+  failure: units.Failure = :bad_values(reported(() => convert(bath, as_declared, us_customary)))
+  expect "{failure}" == "depth: 11 ft should be from 0.5 to 10 ft; ph: 15 should be at most 14"
+}
