@@ -25,6 +25,7 @@ pub type ValueProblem =
   // The value and the range are both in `unit`, the converted one. It's empty for a count.
   | out_of_range(value: F64, range: Range, unit: Text)
   | does_not_fit(F64)  // The field's type can't hold this converted value.
+  | too_many_digits    // An integer or a Decimal has more digits than a conversion can keep exact.
   | breaks_rule(Text)  // The converted value doesn't meet this `where` or claim of its type.
 
 Failure is Shown {
@@ -55,6 +56,7 @@ ValueProblem is Shown {
       :out_of_range(value, range, "") => "{value} should be {range}"
       :out_of_range(value, range, unit) => "{value} {unit} should be {range} {unit}"
       :does_not_fit(value) => "the field can't hold {value}"
+      :too_many_digits => "it has too many digits to convert exactly"
       :breaks_rule(rule) => "the converted value breaks its type's rule: {rule}"
     }
   }

@@ -4,14 +4,15 @@ import ./failure { ValueProblem }
 import ./ranges { Range, Slack }
 import ./routes { Route }
 
-pub trait Numeric: Plain {
-  to_float(self) -> F64 uses nothing
-  from_float(value: F64) -> Self uses nothing
-}
+// A float rounds a value by up to a fraction of it. An integer or a Decimal goes in exact steps.
+pub type Precision = rounds(F64) | steps(F64)
 
-F64 is Numeric {
-  fn to_float(self) -> F64 { self }
-  fn from_float(value: F64) -> F64 { value }
+pub trait Numeric: Plain {
+  precision() -> Precision uses nothing { :steps(1.0) }
+  to_float(self) -> F64 uses nothing
+
+  // Returns none if the value is beyond the type's limits.
+  nearest(value: F64) -> Self? uses nothing
 }
 
 pub fn convert<N: Numeric>(number: N, route: Route, declared: Range) -> N fails ValueProblem {
@@ -20,20 +21,97 @@ pub fn convert<N: Numeric>(number: N, route: Route, declared: Range) -> N fails 
   if value.is_finite() and not converted.is_finite() { fail :does_not_fit(converted) }
 
   range = declared.converted(route.for_range)
-  admitted = range.admit(converted, slack(route))
+  slack = slack_for(route, N.precision())
+  admitted = range.admit(converted, slack)
     else fail :out_of_range(value: converted, range: range, unit: route.target_unit)
 
-  if route.for_values is :unchanged { number } else { N.from_float(admitted) }
+  if route.for_values is :unchanged { return number }
+  stored = N.nearest(admitted) else fail :does_not_fit(converted)
+  if N.precision() is :steps(step) {
+    // An exact type promises every digit, so none may be lost in the float arithmetic or dropped.
+    if max(slack.at(value), slack.at(admitted)) > step / 10.0 { fail :too_many_digits }
+    if (stored.to_float() - admitted).abs() > slack.at(admitted) { fail :does_not_fit(converted) }
+  }
+
+  stored
 }
 
 // This covers three conversions: the value's, the range's, and the one that the value came from.
 // Each is off by a few parts in 1e16.
 const conversion_error = 1e-14
 
-fn slack(route: Route) -> Slack {
+fn slack_for(route: Route, precision: Precision) -> Slack {
+  storage_error = if precision is :rounds(fraction) { fraction } else { 0.0 }
   is_exact = route.for_values is :unchanged and route.for_range is :unchanged
   Slack {
-    fraction: if is_exact { 0.0 } else { conversion_error },
+    fraction: if is_exact { storage_error } else { storage_error + conversion_error },
     offset: route.for_values.apply(0.0).abs() + route.for_range.apply(0.0).abs(),
   }
+}
+
+F64 is Numeric {
+  fn precision() -> Precision { :rounds(0.0) }
+  fn to_float(self) -> F64 { self }
+  fn nearest(value: F64) -> F64? { value }
+}
+
+F32 is Numeric {
+  fn precision() -> Precision { :rounds(6e-8) }
+  fn to_float(self) -> F64 { F64(self) }
+
+  fn nearest(value: F64) -> F32? {
+    rounded = F32(value)
+    if value.is_finite() and not rounded.is_finite() { none } else { rounded }
+  }
+}
+
+every Decimal is Numeric {
+  fn precision() -> Precision { :steps(F64(Self.units(1))) }
+  fn to_float(self) -> F64 { F64(self) }
+  fn nearest(value: F64) -> Self? { Self.from_float(value, :half_even) }
+}
+
+Int is Numeric {
+  fn to_float(self) -> F64 { F64(self) }
+  fn nearest(value: F64) -> Int? { value.round().to_int() }
+}
+
+i8 is Numeric {
+  fn to_float(self) -> F64 { F64(self) }
+  fn nearest(value: F64) -> i8? { i8.of(try Int.nearest(value)) }
+}
+
+i16 is Numeric {
+  fn to_float(self) -> F64 { F64(self) }
+  fn nearest(value: F64) -> i16? { i16.of(try Int.nearest(value)) }
+}
+
+i32 is Numeric {
+  fn to_float(self) -> F64 { F64(self) }
+  fn nearest(value: F64) -> i32? { i32.of(try Int.nearest(value)) }
+}
+
+u8 is Numeric {
+  fn to_float(self) -> F64 { F64(self) }
+  fn nearest(value: F64) -> u8? { u8.of(try Int.nearest(value)) }
+}
+
+u16 is Numeric {
+  fn to_float(self) -> F64 { F64(self) }
+  fn nearest(value: F64) -> u16? { u16.of(try Int.nearest(value)) }
+}
+
+u32 is Numeric {
+  fn to_float(self) -> F64 { F64(self) }
+  fn nearest(value: F64) -> u32? { u32.of(try Int.nearest(value)) }
+}
+
+u64 is Numeric {
+  fn to_float(self) -> F64 { F64(self) }
+  fn nearest(value: F64) -> u64? { u64.of(try Int.nearest(value)) }
+}
+
+i128 is Numeric {
+  fn to_float(self) -> F64 { F64(self) }
+  fn nearest(value: F64) -> i128? { i128(try Int.nearest(value)) }
 }
