@@ -15,6 +15,9 @@ import ./src/systems
 // `Probe is Measured { depth as unit(:length, "m") }`.
 pub trait Measured = measured.Measured
 
+// A type that holds no measurement can say `Serial is Untouched`, and is then copied as it is.
+pub trait Untouched = measured.Untouched
+
 pub type Declaration = declaration.Declaration
 pub type Dimension = catalog.Dimension
 pub type Factor = catalog.Factor

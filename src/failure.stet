@@ -12,6 +12,8 @@ pub type Failure =
 pub data BadField { path: Text, problem: FieldProblem }
 
 pub type FieldProblem =
+  | nothing_to_measure  // The field has a declaration, but no number that it applies to.
+  | skipped  // The type's line skips the field, so a converted record would lose its value.
   | unknown_unit(Text)
   | wrong_dimension(unit: Text, expected: Dimension, actual: Dimension)
   | not_in_system(Dimension)
@@ -41,6 +43,8 @@ Failure is Shown {
 FieldProblem is Shown {
   fn text(self) -> Text {
     match self {
+      :nothing_to_measure => "its declaration applies to no number"
+      :skipped => "a skipped field would lose its value"
       :unknown_unit(name) => "there's no unit called {name}"
       :wrong_dimension(unit, expected, actual) => "{unit} measures {actual}, not {expected}"
       :not_in_system(dimension) => "one of the systems has no unit of {dimension}"

@@ -1,18 +1,21 @@
 // How each kind of type is walked.
 
+import time
 import type_parts { Array, Optional, Rule }
+import uuid
 import ./declaration { Declaration }
 import ./failure { BadValue, Failure, ValueProblem }
 import ./numbers { Numeric }
 import ./spot { Spot }
-import ./survey { Survey, field_path }
+import ./survey { Survey, field_path, value_path }
 
 // A type whose numbers can be converted. A field's declaration reaches through optionals, arrays
-// and tuples to the numbers in them. It stops at a record, whose fields declare their own.
+// and tuples to the numbers in them. It stops at a record or a variant, which declares its own.
 pub trait Measured: Owned + Copy reads, builds {
   note Declaration
 
-  internal survey(path: Str, declaration: Declaration?, edit found: Survey) uses nothing
+  // Returns true if the type has a number that the declaration reaches.
+  internal survey(path: Str, declaration: Declaration?, edit found: Survey) -> Bool uses nothing
 
   // Carries on after a bad value, so that all of them are reported. The result is then of no use.
   internal converted(self, at: Spot, edit bad: List<BadValue>) -> Self uses nothing
@@ -24,13 +27,22 @@ pub trait Untouched: Owned + Copy {}
 Text is Untouched
 Char is Untouched
 Bool is Untouched
+Set<T: Untouched + Key> is Untouched
+uuid.Uuid is Untouched
+
+// These are the same in every system, since they aren't numbers in some unit.
+Duration is Untouched
+Moment is Untouched
+time.Date is Untouched
+time.TimeOfDay is Untouched
+time.Timestamp is Untouched
 
 // This is worked out when the program is built.
 pub const survey_of<T: Measured>: Survey = make_survey<T>()
 
 fn make_survey<T: Measured>() -> Survey {
   var found = Survey {}
-  T.survey("", none, edit found)
+  _ = T.survey("", none, edit found)
   found
 }
 
@@ -42,14 +54,15 @@ pub fn convert<T: Measured>(value: T, at: Spot) -> T fails Failure {
 }
 
 every Untouched is Measured {
-  fn survey(_path: Str, _declaration: Declaration?, edit _found: Survey) {}
+  fn survey(_path: Str, _declaration: Declaration?, edit _found: Survey) -> Bool { false }
 
   fn converted(self, _at: Spot, edit _bad: List<BadValue>) -> Self { self }
 }
 
 every Numeric is Measured {
-  fn survey(path: Str, declaration: Declaration?, edit found: Survey) {
+  fn survey(path: Str, declaration: Declaration?, edit found: Survey) -> Bool {
     found.add_number(path, declaration)
+    true
   }
 
   fn converted(self, at: Spot, edit bad: List<BadValue>) -> Self {
@@ -61,7 +74,7 @@ every Numeric is Measured {
 }
 
 Optional<T: Measured> is Measured {
-  fn survey(path: Str, declaration: Declaration?, edit found: Survey) {
+  fn survey(path: Str, declaration: Declaration?, edit found: Survey) -> Bool {
     T.survey(path, declaration, edit found)
   }
 
@@ -71,7 +84,7 @@ Optional<T: Measured> is Measured {
 }
 
 List<T: Measured> is Measured {
-  fn survey(path: Str, declaration: Declaration?, edit found: Survey) {
+  fn survey(path: Str, declaration: Declaration?, edit found: Survey) -> Bool {
     T.survey("{path}[]", declaration, edit found)
   }
 
@@ -84,7 +97,7 @@ List<T: Measured> is Measured {
 }
 
 Array<T: Measured, n> is Measured {
-  fn survey(path: Str, declaration: Declaration?, edit found: Survey) {
+  fn survey(path: Str, declaration: Declaration?, edit found: Survey) -> Bool {
     T.survey("{path}[]", declaration, edit found)
   }
 
@@ -95,11 +108,27 @@ Array<T: Measured, n> is Measured {
   }
 }
 
+// A key can't be a number, which would have no way to declare its unit.
+Map<K: Untouched + Key + Shown, V: Measured> is Measured {
+  fn survey(path: Str, declaration: Declaration?, edit found: Survey) -> Bool {
+    V.survey("{path}[]", declaration, edit found)
+  }
+
+  fn converted(self, at: Spot, edit bad: List<BadValue>) -> Map<K, V> {
+    var entries = Map<K, V>()
+    for key, value in self { entries[key] = value.converted(at.key("{key}"), edit bad) }
+    entries
+  }
+}
+
 every tuple type is Measured {
-  fn survey(path: Str, declaration: Declaration?, edit found: Survey) {
+  fn survey(path: Str, declaration: Declaration?, edit found: Survey) -> Bool {
+    var is_reached = false
     for part<F> in Self {
-      F.survey(field_path(path, "{part.index}"), declaration, edit found)
+      if F.survey(field_path(path, "{part.index}"), declaration, edit found) { is_reached = true }
     }
+
+    is_reached
   }
 
   fn converted(self, at: Spot, edit bad: List<BadValue>) -> Self {
@@ -110,10 +139,17 @@ every tuple type is Measured {
 }
 
 every record of Measured is Measured {
-  fn survey(path: Str, _declaration: Declaration?, edit found: Survey) {
-    if not found.enter(Self.facts.full_name) { return }
-    for part<F> in Self { F.survey(field_path(path, part.name), part.note, edit found) }
+  fn survey(path: Str, _declaration: Declaration?, edit found: Survey) -> Bool {
+    if not found.enter(Self.facts.full_name) { return false }
+    for name in Self.facts.skipped { found.add_flaw(field_path(path, name), :skipped) }
+    for part<F> in Self {
+      here = field_path(path, part.name)
+      is_reached = F.survey(here, part.note, edit found)
+      if part.note is not none and not is_reached { found.add_flaw(here, :nothing_to_measure) }
+    }
+
     found.leave()
+    false
   }
 
   fn converted(self, at: Spot, edit bad: List<BadValue>) -> Self {
@@ -128,12 +164,47 @@ every record of Measured is Measured {
   }
 }
 
+// A case's declaration is for all of its values.
+every variant of Measured is Measured {
+  fn survey(path: Str, _declaration: Declaration?, edit found: Survey) -> Bool {
+    if not found.enter(Self.facts.full_name) { return false }
+    for case in Self {
+      here = field_path(path, case.name)
+      var is_reached = false
+      for part<F> in case {
+        if F.survey(value_path(here, part.name, part.index, case.size), case.note, edit found) {
+          is_reached = true
+        }
+      }
+
+      if case.note is not none and not is_reached { found.add_flaw(here, :nothing_to_measure) }
+    }
+
+    found.leave()
+    false
+  }
+
+  fn converted(self, at: Spot, edit bad: List<BadValue>) -> Self {
+    match self {
+      for case(values) => {
+        here = at.field(case.name, case.note)
+        case {
+          for part<F> =>
+            values[part].converted(here.value(part.name, part.index, case.size), edit bad)
+        }
+      }
+    }
+  }
+}
+
 // A refined or distinct type, a Box or a Frozen.
 every wrapper of Measured is Measured {
-  fn survey(path: Str, declaration: Declaration?, edit found: Survey) {
-    if not found.enter(Self.facts.full_name) { return }
-    for part<F> in Self { F.survey(path, declaration, edit found) }
+  fn survey(path: Str, declaration: Declaration?, edit found: Survey) -> Bool {
+    if not found.enter(Self.facts.full_name) { return false }
+    var is_reached = false
+    for part<F> in Self { is_reached = F.survey(path, declaration, edit found) }
     found.leave()
+    is_reached
   }
 
   fn converted(self, at: Spot, edit bad: List<BadValue>) -> Self {

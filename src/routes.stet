@@ -24,7 +24,7 @@ pub fn plan(
 ) -> Routes fails Failure {
   if not found.undeclared.is_empty() { fail :missing_units(found.undeclared) }
 
-  var answers = Answers(), routes = Routes(), bad = List<BadField>()
+  var answers = Answers(), routes = Routes(), bad = copy found.flawed
   for field in found.declared {
     unit = field.declaration.unit else continue
     routes[unit.name] = route(unit, source, target, edit answers, lookup) catch problem {

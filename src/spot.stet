@@ -15,7 +15,7 @@ pub type Spot {
   step: Step,
 }
 
-type Step = root | field(Str) | position(Int) | item(Int)
+type Step = root | field(Str) | position(Int) | item(Int) | key(Str)
 
 pub fn root(routes: Routes) -> Spot {
   Spot { routes, route: no_unit, range: Range {}, parent: none, step: :root }
@@ -35,6 +35,13 @@ pub fn Spot.field(self, name: Str, declaration: Declaration?) -> Spot {
 pub fn Spot.position(self, index: Int) -> Spot { @inner(:position(index)) }
 
 pub fn Spot.item(self, index: Int) -> Spot { @inner(:item(index)) }
+
+pub fn Spot.key(self, key: Str) -> Spot { @inner(:key(key)) }
+
+// One of a case's values.
+pub fn Spot.value(self, name: Str, index: Int, size: Int) -> Spot {
+  if size == 1 { self } else if name.is_empty() { @position(index) } else { @inner(:field(name)) }
+}
 
 fn Spot.inner(self, step: Step) -> Spot {
   Spot { routes: @routes, route: @route, range: @range, parent: self, step }
@@ -58,6 +65,7 @@ fn Spot.path(self) -> Text {
     :field(name) => add_field(edit path, name)
     :position(index) => add_field(edit path, "{index}")
     :item(index) => path.add("[{index}]")
+    :key(key) => path.add("[{key}]")
   }
 
   path

@@ -1,6 +1,7 @@
 // What a walk through a type finds, before any value is looked at.
 
 import ./declaration { Declaration }
+import ./failure { BadField, FieldProblem }
 
 // A path has `[]` for the items of an array, as in `probes[].depth`.
 pub data Field { path: Text, declaration: Declaration }
@@ -8,6 +9,7 @@ pub data Field { path: Text, declaration: Declaration }
 pub data Survey {
   declared: List<Field> = [],
   undeclared: List<Text> = [],
+  flawed: List<BadField> = [],
   open_types: List<Text> = [],  // The types that the walk is inside of.
 }
 
@@ -16,6 +18,10 @@ pub fn Survey.add_number(edit self, path: Str, declaration: Declaration?) {
     some(found) => @declared.push(Field { path, declaration: found })
     none => @undeclared.push(path)
   }
+}
+
+pub fn Survey.add_flaw(edit self, path: Str, take problem: FieldProblem) {
+  @flawed.push(BadField { path, problem })
 }
 
 // Returns false if the walk is already inside this type. Stopping there lists each field of a type
@@ -32,6 +38,12 @@ pub fn field_path(parent: Str, name: Str) -> Text {
   var path = Text(parent)
   add_field(edit path, name)
   path
+}
+
+// The only value of a case has the case's own path.
+pub fn value_path(case_path: Str, name: Str, index: Int, size: Int) -> Text {
+  if size == 1 { return case_path }
+  field_path(case_path, if name.is_empty() { "{index}" } else { name })
 }
 
 pub fn add_field(edit path: Text, name: Str) {

@@ -101,3 +101,23 @@ test "a wrapper doesn't hide a number" {
     "size", "first.bad", "second.bad", "chain[].0",
   ])
 }
+
+data Misplaced { label: Text, inner: Declared?, pair: (Text, F64) }
+
+Misplaced is Measured {
+  label as unit(:length, "yd")
+  inner as unit(:length, "mi").at_most(1.0)
+  pair as unit(:length, "m")
+}
+
+test "a declaration that would be ignored is refused" {
+  expect message_of<Misplaced>()
+    == "label: its declaration applies to no number; inner: its declaration applies to no number"
+}
+
+data Skipping { name: Text, remark: Text = "" }
+Skipping is Measured { skip remark }
+
+test "a skipped field is refused, since it would be reset" {
+  expect message_of<List<Skipping>>() == "[].remark: a skipped field would lose its value"
+}
