@@ -200,10 +200,10 @@ every variant of Measured is Measured {
 // A refined or distinct type, a Box or a Frozen.
 every wrapper of Measured is Measured {
   fn survey(path: Str, declaration: Declaration?, edit found: Survey) -> Bool {
-    if not found.enter(Self.facts.full_name) { return false }
+    if not found.enter_wrapper(Self.facts.full_name) { return false }
     var is_reached = false
     for part<F> in Self { is_reached = F.survey(path, declaration, edit found) }
-    found.leave()
+    found.leave_wrapper()
     is_reached
   }
 

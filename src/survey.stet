@@ -10,7 +10,8 @@ pub data Survey {
   declared: List<Field> = [],
   undeclared: List<Text> = [],
   flawed: List<BadField> = [],
-  open_types: List<Text> = [],  // The types that the walk is inside of.
+  open_types: List<Text> = [],            // The records and variants that the walk is inside of.
+  open_wrappers: List<(Text, Int)> = [],  // Each has the number of types that were open around it.
 }
 
 pub fn Survey.add_number(edit self, path: Str, declaration: Declaration?) {
@@ -33,6 +34,17 @@ pub fn Survey.enter(edit self, type_name: Str) -> Bool {
 }
 
 pub fn Survey.leave(edit self) { _ = @open_types.pop() }
+
+// A wrapper takes its declaration from the field that it's in, so it only repeats itself if the
+// walk comes back to it within that same field.
+pub fn Survey.enter_wrapper(edit self, type_name: Str) -> Bool {
+  wrapper = (Text(type_name), @open_types.size)
+  if @open_wrappers.has(wrapper) { return false }
+  @open_wrappers.push(wrapper)
+  true
+}
+
+pub fn Survey.leave_wrapper(edit self) { _ = @open_wrappers.pop() }
 
 pub fn field_path(parent: Str, name: Str) -> Text {
   var path = Text(parent)

@@ -121,3 +121,11 @@ Skipping is Measured { skip remark }
 test "a skipped field is refused, since it would be reset" {
   expect message_of<List<Skipping>>() == "[].remark: a skipped field would lose its value"
 }
+
+data Link { next: Box<(F64, Link)>? }
+data Anchor { first: Box<(F64, Link)> }
+Anchor is Measured { first as unit(:length, "m") }
+
+test "a wrapper that has a unit in one field still needs one in a field inside it" {
+  expect units.check<Anchor>() fails :missing_units(["first.1.next.0"])
+}
