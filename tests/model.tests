@@ -1,0 +1,93 @@
+// Generated records, compared with a conversion that's written out by hand.
+
+import units { Measured, as_declared, convert, count, si, unit, us_customary }
+import ./helpers { reported }
+
+data Probe { label: Text, is_live: Bool, depth: F64?, temperatures: List<F64?> }
+
+Probe is Measured {
+  depth as unit(:length, "mm")
+  temperatures as unit(:temperature, "degC")
+}
+
+data Site { name: Text, visits: Int, masses: [F64; 2], spare: Probe?, probes: List<Probe> }
+
+Site is Measured {
+  visits as count
+  masses as unit(:mass, "g")
+}
+
+// The same site with every measurement rewritten by `change`, which is told the declared unit.
+fn rewritten(site: Site, change: fn(F64, Str) -> F64) -> Site {
+  Site {
+    ..site,
+    masses: [change(site.masses[0], "g"), change(site.masses[1], "g")],
+    spare: site.spare.map(probe => rewritten_probe(probe, change)),
+    probes: site.probes.map(probe => rewritten_probe(probe, change)),
+  }
+}
+
+fn rewritten_probe(probe: Probe, change: fn(F64, Str) -> F64) -> Probe {
+  Probe {
+    ..probe,
+    depth: probe.depth.map(depth => change(depth, "mm")),
+    temperatures: probe.temperatures.map(reading => reading.map(value => change(value, "degC"))),
+  }
+}
+
+fn measurements(site: Site) -> List<F64> {
+  var values = List<F64>()
+  _ = rewritten(site, (value, _) => {
+    values.push(value)
+    value
+  })
+
+  values
+}
+
+fn blanked(site: Site) -> Site { rewritten(site, (_, _) => 0.0) }
+
+table textbook(value: F64, declared_unit: Str) -> F64 {
+  _ | "mm"   => value / 304.8
+  _ | "degC" => value * 1.8 + 32.0
+  _ | _      => value / 453.59237
+}
+
+fn is_close(a: F64, b: F64) -> Bool {
+  a == b or (a.is_nan() and b.is_nan()) or (a - b).abs() <= 1e-14 * a.abs() + 1e-12
+}
+
+test "a conversion matches the textbook, and changes nothing else" (site: Site) {
+  before = measurements(site)
+  expected = measurements(rewritten(site, textbook))
+  overflows =
+    expected.count(value => not value.is_finite()) - before.count(value => not value.is_finite())
+  expect reported(() => convert(site, as_declared, us_customary)).size == overflows
+  if overflows > 0 { return }
+
+  converted = convert(site, as_declared, us_customary)
+  expect blanked(converted) == blanked(site)
+  for i, value in measurements(converted) { expect is_close(expected[i], value) }
+}
+
+test "converting into the same system changes no bit" (site: Site) {
+  system = each(as_declared, si, us_customary, si.using(:temperature, "degC"))
+  same = convert(site, system, system)
+  expect blanked(same) == blanked(site)
+  expect measurements(same).map(value => value.bits())
+    == measurements(site).map(value => value.bits())
+}
+
+data Heat { values: List<F64> }
+Heat is Measured { values as unit(:temperature, "degC").between(-40.0, 100.0) }
+
+test "exactly the values outside the range are reported, in any system" (tenths: List<i16>) {
+  heat = Heat { values: tenths.map(n => F64(n) / 10.0) }
+  var expected = List<Text>()
+  for i, n in tenths {
+    if n < -400 or n > 1000 { expected.push("values[{i}]") }
+  }
+
+  target = each(as_declared, si, us_customary)
+  expect reported(() => convert(heat, as_declared, target)).map(bad => bad.path) == expected
+}
