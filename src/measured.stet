@@ -19,6 +19,11 @@ pub trait Measured: Owned + Copy reads, builds {
 
   // Carries on after a bad value, so that all of them are reported. The result is then of no use.
   internal converted(self, at: Spot, edit bad: List<BadValue>) -> Self uses nothing
+    claim bad.size >= (old bad).size
+    claim if bad.size == (old bad).size { @has_shape_of(result) }
+
+  // Whether two values differ in nothing but their numbers.
+  internal spec has_shape_of(self, other: Self) -> Bool
 }
 
 // A type that holds no measurement, and is copied as it is.
@@ -47,6 +52,8 @@ fn make_survey<T: Measured>() -> Survey {
 }
 
 pub fn convert<T: Measured>(value: T, at: Spot) -> T fails Failure {
+  claim if succeeds { value.has_shape_of(result) }
+
   var bad = List<BadValue>()
   converted = value.converted(at, edit bad)
   if not bad.is_empty() { fail :bad_values(bad) }
@@ -57,6 +64,8 @@ every Untouched is Measured {
   fn survey(_path: Str, _declaration: Declaration?, edit _found: Survey) -> Bool { false }
 
   fn converted(self, _at: Spot, edit _bad: List<BadValue>) -> Self { self }
+
+  spec fn has_shape_of(self, other: Self) -> Bool { identical(self, other) }
 }
 
 every Numeric is Measured {
@@ -71,6 +80,8 @@ every Numeric is Measured {
       self
     }
   }
+
+  spec fn has_shape_of(self, _other: Self) -> Bool { true }
 }
 
 Optional<T: Measured> is Measured {
@@ -80,6 +91,14 @@ Optional<T: Measured> is Measured {
 
   fn converted(self, at: Spot, edit bad: List<BadValue>) -> T? {
     if self is some(value) { some(value.converted(at, edit bad)) } else { none }
+  }
+
+  spec fn has_shape_of(self, other: T?) -> Bool {
+    if self is some(value) {
+      other is some(another) and value.has_shape_of(another)
+    } else {
+      other is none
+    }
   }
 }
 
@@ -91,8 +110,20 @@ List<T: Measured> is Measured {
   fn converted(self, at: Spot, edit bad: List<BadValue>) -> List<T> {
     var items = List<T>()
     items.reserve(@size)
-    for index, item in self { items.push(item.converted(at.item(index), edit bad)) }
+    for index, item in self {
+      invariant items.size == index and bad.size >= (old bad).size
+      invariant if bad.size == (old bad).size {
+        every i in 0..index { self[i].has_shape_of(items[i]) }
+      }
+
+      items.push(item.converted(at.item(index), edit bad))
+    }
+
     items
+  }
+
+  spec fn has_shape_of(self, other: List<T>) -> Bool {
+    @size == other.size and every i in 0..@size { self[i].has_shape_of(other[i]) }
   }
 }
 
@@ -103,8 +134,20 @@ Array<T: Measured, n> is Measured {
 
   fn converted(self, at: Spot, edit bad: List<BadValue>) -> [T; n] {
     var items = copy self
-    for index, item in self { items[index] = item.converted(at.item(index), edit bad) }
+    for index, item in self {
+      invariant bad.size >= (old bad).size
+      invariant if bad.size == (old bad).size {
+        every i in 0..index { self[i].has_shape_of(items[i]) }
+      }
+
+      items[index] = item.converted(at.item(index), edit bad)
+    }
+
     items
+  }
+
+  spec fn has_shape_of(self, other: [T; n]) -> Bool {
+    every i in 0..n { self[i].has_shape_of(other[i]) }
   }
 }
 
@@ -118,6 +161,12 @@ Map<K: Untouched + Key + Shown, V: Measured> is Measured {
     var entries = Map<K, V>()
     for key, value in self { entries[key] = value.converted(at.key("{key}"), edit bad) }
     entries
+  }
+
+  spec fn has_shape_of(self, other: Map<K, V>) -> Bool {
+    every key, value in self {
+      other.get(key) is some(another) and value.has_shape_of(another)
+    }
   }
 }
 
@@ -135,6 +184,14 @@ every tuple type is Measured {
     Self { for part<F> => self[part].converted(at.position(part.index), edit bad) } catch _ {
       panic("a tuple has no rules")
     }
+  }
+
+  spec fn has_shape_of(self, other: Self) -> Bool {
+    for part<F> in Self {
+      if not self[part].has_shape_of(other[part]) { return false }
+    }
+
+    true
   }
 }
 
@@ -161,6 +218,14 @@ every record of Measured is Measured {
       if bad.size == earlier { bad.push(broken(Self.facts.rules[unmet.rule], at)) }
       self
     }
+  }
+
+  spec fn has_shape_of(self, other: Self) -> Bool {
+    for part<F> in Self {
+      if not self[part].has_shape_of(other[part]) { return false }
+    }
+
+    true
   }
 }
 
@@ -195,6 +260,19 @@ every variant of Measured is Measured {
       }
     }
   }
+
+  spec fn has_shape_of(self, other: Self) -> Bool {
+    match self {
+      for case(values) => {
+        case(others) = other else return false
+        for part<F> in case {
+          if not values[part].has_shape_of(others[part]) { return false }
+        }
+
+        true
+      }
+    }
+  }
 }
 
 // A refined or distinct type, a Box or a Frozen.
@@ -213,6 +291,14 @@ every wrapper of Measured is Measured {
       if bad.size == earlier { bad.push(broken(Self.facts.rules[unmet.rule], at)) }
       self
     }
+  }
+
+  spec fn has_shape_of(self, other: Self) -> Bool {
+    for part<F> in Self {
+      if not self[part].has_shape_of(other[part]) { return false }
+    }
+
+    true
   }
 }
 
