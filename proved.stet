@@ -47,6 +47,8 @@ spec fn maker_of(cover: Cover) -> Text? {
 pub fn convert_site(site: Site, from: System, to: System, factors: Map<Text, Factor>) -> Site
     fails Failure {
   claim if succeeds { result.name == site.name and result.gauge.0 == site.gauge.0 }
+  claim if succeeds { result.visits == site.visits }
+  claim if succeeds and identical(from, to) { identical(result, site) }
   claim if succeeds { maker_of(result.cover) == maker_of(site.cover) }
   claim if succeeds { (result.spare is none) == (site.spare is none) }
   claim if succeeds and site.spare is some(before) and result.spare is some(after) {

@@ -66,6 +66,8 @@ pub fn convert<T: Measured>(
   to: System,
   lookup: readonly fn(Str) -> Factor? = no_custom_units,
 ) -> T fails Failure {
+  claim if succeeds and identical(from, to) { identical(result, record) }
+
   planned = routes.plan(measured.survey_of<T>, from, to, lookup)
   measured.convert(record, spot.root(planned))
 }

@@ -21,6 +21,7 @@ pub trait Measured: Owned + Copy reads, builds {
   internal converted(self, at: Spot, edit bad: List<BadValue>) -> Self uses nothing
     claim bad.size >= (old bad).size
     claim if bad.size == (old bad).size { @has_shape_of(result) }
+    claim if at.is_still() { identical(result, self) }
 
   // Whether two values differ in nothing but their numbers.
   internal spec has_shape_of(self, other: Self) -> Bool
@@ -53,6 +54,7 @@ fn make_survey<T: Measured>() -> Survey {
 
 pub fn convert<T: Measured>(value: T, at: Spot) -> T fails Failure {
   claim if succeeds { value.has_shape_of(result) }
+  claim if succeeds and at.is_still() { identical(result, value) }
 
   var bad = List<BadValue>()
   converted = value.converted(at, edit bad)
@@ -116,6 +118,8 @@ List<T: Measured> is Measured {
         every i in 0..index { self[i].has_shape_of(items[i]) }
       }
 
+      invariant if at.is_still() { identical(items[..], self[..index]) }
+
       items.push(item.converted(at.item(index), edit bad))
     }
 
@@ -140,6 +144,8 @@ Array<T: Measured, n> is Measured {
         every i in 0..index { self[i].has_shape_of(items[i]) }
       }
 
+      invariant if at.is_still() { identical(items, self) }
+
       items[index] = item.converted(at.item(index), edit bad)
     }
 
@@ -158,8 +164,15 @@ Map<K: Untouched + Key + Shown, V: Measured> is Measured {
   }
 
   fn converted(self, at: Spot, edit bad: List<BadValue>) -> Map<K, V> {
-    var entries = Map<K, V>()
-    for key, value in self { entries[key] = value.converted(at.key("{key}"), edit bad) }
+    proof maps_go_by_entries()
+
+    var entries = copy self
+    for key, value in self {
+      invariant if at.is_still() { identical(entries, self) }
+
+      entries[key] = value.converted(at.key("{key}"), edit bad)
+    }
+
     entries
   }
 

@@ -16,16 +16,24 @@ pub const no_unit = Route { target_unit: "", for_values: :unchanged, for_range: 
 // Has a route for each unit that a type declares, by the unit's name.
 pub type Routes = Map<Text, Route>
 
+pub spec fn change_nothing(routes: Routes) -> Bool {
+  every _, route in routes { route.for_values is :unchanged }
+}
+
 pub fn plan(
   found: Survey,
   source: System,
   target: System,
   lookup: readonly fn(Str) -> Factor?,
 ) -> Routes fails Failure {
+  claim if succeeds and identical(source, target) { change_nothing(result) }
+
   if not found.undeclared.is_empty() { fail :missing_units(found.undeclared) }
 
   var answers = Answers(), routes = Routes(), bad = copy found.flawed
   for field in found.declared {
+    invariant if identical(source, target) { change_nothing(routes) }
+
     unit = field.declaration.unit else continue
     routes[unit.name] = route(unit, source, target, edit answers, lookup) catch problem {
       bad.push(BadField { path: field.path, problem })
@@ -47,18 +55,28 @@ fn route(
   edit answers: Answers,
   lookup: readonly fn(Str) -> Factor?,
 ) -> Route fails FieldProblem {
-  declared_factor = factor(unit, edit answers, lookup)
+  claim if succeeds and identical(source, target) { result.for_values is :unchanged }
+
+  _ = factor(unit, edit answers, lookup)
   source_unit = source.unit_for(unit) else fail :not_in_system(unit.dimension)
   target_unit = target.unit_for(unit) else fail :not_in_system(unit.dimension)
-  source_factor = factor(source_unit, edit answers, lookup)
-  target_factor = factor(target_unit, edit answers, lookup)
   Route {
     target_unit: target_unit.name,
-    for_values: conversion.between(source_factor, target_factor)
-      else fail :too_far_apart(source_unit.name, target_unit.name),
-    for_range: conversion.between(declared_factor, target_factor)
-      else fail :too_far_apart(unit.name, target_unit.name),
+    for_values: link(source_unit, target_unit, edit answers, lookup),
+    for_range: link(unit, target_unit, edit answers, lookup),
   }
+}
+
+fn link(
+  source: Unit,
+  target: Unit,
+  edit answers: Answers,
+  lookup: readonly fn(Str) -> Factor?,
+) -> Conversion fails FieldProblem {
+  source_factor = factor(source, edit answers, lookup)
+  if source == target { return :unchanged }
+  conversion.between(source_factor, factor(target, edit answers, lookup))
+    else fail :too_far_apart(source.name, target.name)
 }
 
 fn factor(unit: Unit, edit answers: Answers, lookup: readonly fn(Str) -> Factor?) -> Factor

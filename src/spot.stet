@@ -3,7 +3,7 @@
 import ./declaration { Declaration }
 import ./failure { BadValue, ValueProblem }
 import ./ranges { Range }
-import ./routes { Route, Routes, no_unit }
+import ./routes { Route, Routes, change_nothing, no_unit }
 import ./survey { add_field }
 
 // A spot only borrows its parent, so no path is written out unless a value has to be reported.
@@ -16,6 +16,11 @@ pub type Spot {
 }
 
 type Step = root | field(Str) | position(Int) | item(Int) | key(Str)
+
+// Whether every number at this spot, or inside it, stays in the unit that it's in.
+pub spec fn Spot.is_still(self) -> Bool {
+  @route.for_values is :unchanged and change_nothing(@routes)
+}
 
 pub fn root(routes: Routes) -> Spot {
   Spot { routes, route: no_unit, range: Range {}, parent: none, step: :root }
