@@ -62,3 +62,13 @@ pub fn convert_site(site: Site, from: System, to: System, factors: Map<Text, Fac
 
   units.convert(site, from, to, name => factors.get(name))
 }
+
+pub data Draft { title: Text, width: F64, height: F64?, copies: List<Int>, probe: Probe }
+
+Draft is Measured { width as unit(:length, "m") }
+
+pub fn convert_draft(draft: Draft, from: System, to: System) -> Draft fails Failure {
+  claim fails :missing_units(["height", "copies[]"])
+
+  units.convert(draft, from, to)
+}

@@ -66,6 +66,10 @@ pub fn convert<T: Measured>(
   to: System,
   lookup: readonly fn(Str) -> Factor? = no_custom_units,
 ) -> T fails Failure {
+  spec undeclared = measured.survey_of<T>.undeclared
+
+  claim (fails :missing_units(_)) == (undeclared.size > 0)
+  claim if fails :missing_units(paths) { paths == undeclared and measured.convert never called }
   claim if succeeds and identical(from, to) { identical(result, record) }
 
   planned = routes.plan(measured.survey_of<T>, from, to, lookup)

@@ -16,6 +16,15 @@ pub trait Numeric: Plain {
 }
 
 pub fn convert<N: Numeric>(number: N, route: Route, declared: Range) -> N fails ValueProblem {
+  spec allowed = declared.converted(route.for_range)
+  spec amount = route.for_values.apply(number.to_float())
+
+  claim if allowed.has(amount) { never (fails :out_of_range(_, _, _)) }
+  claim if allowed.has(amount) and route.for_values is :unchanged { succeeds }
+  claim if succeeds {
+    allowed.has(amount) or allowed.nearly_has(amount, slack_for(route, N.precision()))
+  }
+
   value = number.to_float()
   converted = route.for_values.apply(value)
   if value.is_finite() and not converted.is_finite() { fail :does_not_fit(converted) }

@@ -16,6 +16,16 @@ Range is Shown {
   }
 }
 
+internal spec fn Range.has(self, value: F64) -> Bool {
+  (if @low is some(low) { low <= value } else { true })
+    and (if @high is some(high) { value <= high } else { true })
+}
+
+internal spec fn Range.nearly_has(self, value: F64, slack: Slack) -> Bool {
+  (@low is some(low) and value < low and low - value < slack.at(low))
+    or (@high is some(high) and value > high and value - high < slack.at(high))
+}
+
 internal fn Range.converted(self, conversion: Conversion) -> Range {
   Range {
     low: @low.map(end => conversion.apply(end)),
@@ -32,6 +42,11 @@ pub fn Slack.at(self, value: F64) -> F64 { @fraction * (value.abs() + @offset) }
 // Returns the value if it's in the range, or an end that it only misses by rounding. Without that,
 // a value at the very end of its range could be refused on its way back from another system.
 internal fn Range.admit(self, value: F64, slack: Slack) -> F64? {
+  claim if @has(value) { identical(result, some(value)) }
+  claim if not @has(value) and result is not none {
+    (identical(result, @low) or identical(result, @high)) and @nearly_has(value, slack)
+  }
+
   if @low is some(low) and not (value >= low) {
     return if low - value < slack.at(low) { low } else { none }
   }
