@@ -12,3 +12,16 @@
 4. If any numeric field has no unit, nothing is converted, and I'm told the paths of exactly those fields.
 5. A value outside its field's range is reported with its path, and one inside it is never reported, whatever the units.
 6. A number that its field can't hold after conversion is reported, and never cut to fit.
+
+## Other rules
+- A range includes both of its ends. One whose ends are backwards stops the build.
+- Conversions are done in F64, and are right to about 14 digits. A converted value that misses an end of its range by less than that (about 7 digits for an F32) is accepted, and comes out as that end. For a temperature, those digits count from the furthest zero of the scales involved. There's no margin for an F64 whose declared, source and target units are the same.
+- A number whose unit doesn't change is never altered.
+- NaN and the infinities pass through a field that has no range. NaN is outside every range.
+- An integer or a Decimal that has more than about 13 digits, before or after a change of unit, is reported, since its last digit couldn't be trusted.
+- A type's own `where` applies to the bare converted number, and isn't converted as a declared range is. A value that breaks it is reported with its path.
+- A system has one unit for each dimension, so a field that's declared in mm becomes metres in `si`. A system that lacks one of a record's dimensions is refused.
+- The caller's lookup comes before the built-in units, and is asked about each name once in a call.
+- A type is refused if its line skips a field, or puts a declaration on a field that has no number for it to reach, such as a text or a nested record.
+- A type that contains itself has each of its fields named once for each way to reach it without going round the cycle.
+- A type that can't be looked inside, and a Map or a Set whose keys are bare numbers, don't compile as part of a record to convert.

@@ -9,8 +9,9 @@ import ./numbers { Numeric }
 import ./spot { Spot }
 import ./survey { Survey, field_path, value_path }
 
-// A type whose numbers can be converted. A field's declaration reaches through optionals, arrays
-// and tuples to the numbers in them. It stops at a record or a variant, which declares its own.
+// A type whose numbers can be converted. A field's declaration reaches through optionals, arrays,
+// maps, tuples and wrappers to the numbers in them. It stops at a record or a variant, which
+// declares its own.
 pub trait Measured: Owned + Copy reads, builds {
   note Declaration
 
@@ -28,7 +29,9 @@ pub trait Measured: Owned + Copy reads, builds {
 }
 
 // A type that holds no measurement, and is copied as it is.
-pub trait Untouched: Owned + Copy {}
+pub trait Untouched: Owned + Copy {
+  else "A Map's keys and a Set's items can't declare a unit, so their type has to be Untouched."
+}
 
 Text is Untouched
 Char is Untouched
