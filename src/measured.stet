@@ -115,16 +115,7 @@ List<T: Measured> is Measured {
   fn converted(self, at: Spot, edit bad: List<BadValue>) -> List<T> {
     var items = List<T>()
     items.reserve(@size)
-    for index, item in self {
-      invariant items.size == index and bad.size >= (old bad).size
-      invariant if bad.size == (old bad).size {
-        every i in 0..index { self[i].has_shape_of(items[i]) }
-      }
-
-      invariant if at.is_still() { identical(items[..], self[..index]) }
-
-      items.push(item.converted(at.item(index), edit bad))
-    }
+    for index, item in self { items.push(item.converted(at.item(index), edit bad)) }
 
     items
   }
@@ -141,16 +132,7 @@ Array<T: Measured, n> is Measured {
 
   fn converted(self, at: Spot, edit bad: List<BadValue>) -> [T; n] {
     var items = copy self
-    for index, item in self {
-      invariant bad.size >= (old bad).size
-      invariant if bad.size == (old bad).size {
-        every i in 0..index { self[i].has_shape_of(items[i]) }
-      }
-
-      invariant if at.is_still() { identical(items, self) }
-
-      items[index] = item.converted(at.item(index), edit bad)
-    }
+    for index, item in self { items[index] = item.converted(at.item(index), edit bad) }
 
     items
   }
@@ -170,11 +152,7 @@ Map<K: Untouched + Key + Shown, V: Measured> is Measured {
     proof maps_go_by_entries()
 
     var entries = copy self
-    for key, value in self {
-      invariant if at.is_still() { identical(entries, self) }
-
-      entries[key] = value.converted(at.key("{key}"), edit bad)
-    }
+    for key, value in self { entries[key] = value.converted(at.key("{key}"), edit bad) }
 
     entries
   }

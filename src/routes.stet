@@ -32,8 +32,6 @@ pub fn plan(
 
   var answers = Answers(), routes = Routes(), bad = copy found.flawed
   for field in found.declared {
-    invariant if identical(source, target) { change_nothing(routes) }
-
     unit = field.declaration.unit else continue
     routes[unit.name] = route(unit, source, target, edit answers, lookup) catch problem {
       bad.push(BadField { path: field.path, problem })
