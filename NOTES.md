@@ -17,6 +17,7 @@
 - A range includes both of its ends. One whose ends are backwards stops the build.
 - Conversions are done in F64, and are right to about 14 digits. A converted value that misses an end of its range by less than that (about 7 digits for an F32) is accepted, and comes out as that end. For a temperature, those digits count from the furthest zero of the scales involved. There's no margin for an F64 whose declared, source and target units are the same.
 - A number whose unit doesn't change is never altered.
+- A float's field can't hold a converted value that's so near zero that it would lose digits: under about 2e-308 for an F64, and 1e-38 for an F32. Zero itself is fine.
 - NaN and the infinities pass through a field that has no range. NaN is outside every range.
 - An integer or a Decimal that has more than about 13 digits, before or after a change of unit, is reported, since its last digit couldn't be trusted.
 - A type's own `where` applies to the bare converted number, and isn't converted as a declared range is. A value that breaks it is reported with its path.

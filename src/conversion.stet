@@ -25,6 +25,15 @@ pub fn between(source: Factor, target: Factor) -> Conversion? {
 
 fn is_usable(multiplier: F64) -> Bool { F64.smallest_normal() <= multiplier <= F64.max_value() }
 
+// Whether a value ends up so near zero that an F64 would drop some of its digits, or all of them.
+// A scale with an offset gets near zero by subtracting, which drops nothing.
+pub fn Conversion.underflows(self, value: F64) -> Bool {
+  self is :linear(_, plus, _)
+    and plus == 0.0
+    and value != 0.0
+    and @apply(value).abs() < F64.smallest_normal()
+}
+
 pub fn Conversion.apply(self, value: F64) -> F64 {
   match self {
     :unchanged => value

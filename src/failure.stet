@@ -59,6 +59,7 @@ ValueProblem is Shown {
     match self {
       :out_of_range(value, range, "") => "{value} should be {range}"
       :out_of_range(value, range, unit) => "{value} {unit} should be {range} {unit}"
+      :does_not_fit(value) if value == 0.0 => "the field can't hold a value so near zero"
       :does_not_fit(value) => "the field can't hold {value}"
       :too_many_digits => "it has too many digits to convert exactly"
       :breaks_rule(rule) => "the converted value breaks its type's rule: {rule}"

@@ -35,6 +35,7 @@ pub fn convert<N: Numeric>(number: N, route: Route, declared: Range) -> N fails 
     else fail :out_of_range(value: converted, range: range, unit: route.target_unit)
 
   if route.for_values is :unchanged { return number }
+  if route.for_values.underflows(value) { fail :does_not_fit(converted) }
   stored = N.nearest(admitted) else fail :does_not_fit(converted)
   if N.precision() is :steps(step) {
     // An exact type promises every digit, so none may be lost in the float arithmetic or dropped.
@@ -69,6 +70,7 @@ F32 is Numeric {
   fn to_float(self) -> F64 { F64(self) }
 
   fn nearest(value: F64) -> F32? {
+    if 0.0 < value.abs() < F64(F32.smallest_normal()) { return none }
     rounded = F32(value)
     if value.is_finite() and not rounded.is_finite() { none } else { rounded }
   }

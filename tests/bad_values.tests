@@ -17,6 +17,29 @@ test "each value that overflows is reported with its path" {
   ]
 }
 
+data Trace { wide: F64, narrow: F32 }
+Trace is Measured { wide as unit(:length, "nm"), narrow as unit(:length, "nm") }
+
+test "a value that would lose digits by being too near zero is reported" {
+  trace = each(Trace { wide: 1e-320, narrow: 1e-37 }, Trace { wide: -1e-305, narrow: -3e-36 })
+  expect reported(() => convert(trace, as_declared, si)).map(bad => bad.path) == ["wide", "narrow"]
+  expect convert(trace, si, si) == trace
+}
+
+test "a value that would vanish isn't shown as zero" {
+  trace = Trace { wide: 1e-320, narrow: 0.0 }
+  failure: units.Failure = :bad_values(reported(() => convert(trace, as_declared, si)))
+  expect "{failure}" == "wide: the field can't hold a value so near zero"
+}
+
+test "zero, and the smallest values that keep their digits, convert" {
+  expect convert(Trace { wide: 0.0, narrow: 0.0 }, as_declared, si)
+    == Trace { wide: 0.0, narrow: 0.0 }
+  small = convert(Trace { wide: 3e-299, narrow: 2e-29 }, as_declared, si)
+  expect (small.wide / 3e-308).is_near(1.0, 1e-15)
+  expect (F64(small.narrow) / 2e-38).is_near(1.0, 2e-7)
+}
+
 test "a reading that was never finite stays as it is" {
   leg = convert(Leg { ends: (F64.nan(), F64.infinity()), marks: [] }, si, us_customary)
   expect leg.ends.0.is_nan() and leg.ends.1 == F64.infinity()

@@ -53,6 +53,17 @@ table textbook(value: F64, declared_unit: Str) -> F64 {
   _ | _      => value / 453.59237
 }
 
+fn underflows(site: Site) -> Int {
+  var total = 0
+  _ = rewritten(site, (value, declared_unit) => {
+    is_tiny = textbook(value, declared_unit).abs() < F64.smallest_normal()
+    if is_tiny and value != 0.0 and declared_unit != "degC" { total += 1 }
+    value
+  })
+
+  total
+}
+
 fn is_close(a: F64, b: F64) -> Bool {
   a == b or (a.is_nan() and b.is_nan()) or (a - b).abs() <= 1e-14 * a.abs() + 1e-12
 }
@@ -62,8 +73,9 @@ test "a conversion matches the textbook, and changes nothing else" (site: Site) 
   expected = measurements(rewritten(site, textbook))
   overflows =
     expected.count(value => not value.is_finite()) - before.count(value => not value.is_finite())
-  expect reported(() => convert(site, as_declared, us_customary)).size == overflows
-  if overflows > 0 { return }
+  unfit = overflows + underflows(site)
+  expect reported(() => convert(site, as_declared, us_customary)).size == unfit
+  if unfit > 0 { return }
 
   converted = convert(site, as_declared, us_customary)
   expect blanked(converted) == blanked(site)
