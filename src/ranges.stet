@@ -28,9 +28,21 @@ internal spec fn Range.nearly_has(self, value: F64, slack: Slack) -> Bool {
 
 internal fn Range.converted(self, conversion: Conversion) -> Range {
   Range {
-    low: @low.map(end => conversion.apply(end)),
-    high: @high.map(end => conversion.apply(end)),
+    low: @low.map(end => converted_end(end, conversion, inward: 1.0)),
+    high: @high.map(end => converted_end(end, conversion, inward: -1.0)),
   }
+}
+
+// An end that overflows or vanishes would let in an infinity or a zero that the declared range
+// keeps out, so it stops one float short. `inward` is the sign of a step into the range.
+fn converted_end(end: F64, conversion: Conversion, inward: F64) -> F64 {
+  converted = conversion.apply(end)
+  if end.is_finite() and converted == -inward * F64.infinity() { return -inward * F64.max_value() }
+  if converted == 0.0 and end * inward > 0.0 and conversion.underflows(end) {
+    return inward * 5e-324
+  }
+
+  converted
 }
 
 // How far rounding may have moved a number: `fraction` of its size plus `offset`. The offset is for

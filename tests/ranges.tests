@@ -52,6 +52,26 @@ test "a value that isn't finite is outside a range with two ends" {
     == ["depth"]
 }
 
+// No F64 can hold these ends in feet.
+data Extreme { finite: F64, above_zero: F64, below_zero: F64 }
+
+Extreme is Measured {
+  finite as unit(:length, "m").between(-F64.max_value(), F64.max_value())
+  above_zero as unit(:length, "mm").at_least(5e-324)
+  below_zero as unit(:length, "mm").at_most(-5e-324)
+}
+
+test "an end that overflows or vanishes still keeps out the infinities and zero" {
+  source = each(as_declared, si, us_customary)
+  target = each(as_declared, si, us_customary)
+  finite = each(F64.infinity(), -F64.infinity())
+  wrong = Extreme { finite, above_zero: 0.0, below_zero: 0.0 }
+  expect reported(() => convert(wrong, source, target)).map(bad => bad.path)
+    == ["finite", "above_zero", "below_zero"]
+  fine = Extreme { finite: 1e307, above_zero: 1e-300, below_zero: -1e-300 }
+  expect convert(fine, source, target) succeeds
+}
+
 // These ends are inexact in binary, and some lie near the zero of another scale.
 data Awkward { length: F64, cold: F64, thaw: F64 }
 
