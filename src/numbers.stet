@@ -11,6 +11,10 @@ pub trait Numeric: Plain {
   precision() -> Precision uses nothing { :steps(1.0) }
   to_float(self) -> F64 uses nothing
 
+  // 1 if the number is above its float, and -1 if it's below. It's 0 unless the number has more
+  // digits than an F64 can hold.
+  side_of_float(self) -> Int uses nothing { 0 }
+
   // Returns none if the value is beyond the type's limits.
   nearest(value: F64) -> Self? uses nothing
 }
@@ -18,9 +22,11 @@ pub trait Numeric: Plain {
 pub fn convert<N: Numeric>(number: N, route: Route, declared: Range) -> N fails ValueProblem {
   spec allowed = declared.converted(route.for_range)
   spec amount = route.for_values.apply(number.to_float())
+  spec is_inside =
+    allowed.has(amount) and not (route.is_exact() and only_rounds_into(number, allowed))
 
-  claim if allowed.has(amount) { never (fails :out_of_range(_, _, _)) }
-  claim if allowed.has(amount) and route.for_values is :unchanged { succeeds }
+  claim if is_inside { never (fails :out_of_range(_, _, _)) }
+  claim if is_inside and route.for_values is :unchanged { succeeds }
   claim if succeeds {
     allowed.has(amount) or allowed.nearly_has(amount, slack_for(route, N.precision()))
   }
@@ -30,6 +36,10 @@ pub fn convert<N: Numeric>(number: N, route: Route, declared: Range) -> N fails 
   if value.is_finite() and not converted.is_finite() { fail :does_not_fit(converted) }
 
   range = declared.converted(route.for_range)
+  if route.is_exact() and only_rounds_into(number, range) {
+    fail :out_of_range(value: converted, range: range, unit: route.target_unit)
+  }
+
   slack = slack_for(route, N.precision())
   admitted = range.admit(converted, slack)
     else fail :out_of_range(value: converted, range: range, unit: route.target_unit)
@@ -46,15 +56,21 @@ pub fn convert<N: Numeric>(number: N, route: Route, declared: Range) -> N fails 
   stored
 }
 
+// Whether the number is just outside the range, though its float is one of the ends.
+fn only_rounds_into<N: Numeric>(number: N, range: Range) -> Bool {
+  value = number.to_float()
+  (range.low == value and number.side_of_float() < 0)
+    or (range.high == value and number.side_of_float() > 0)
+}
+
 // This covers three conversions: the value's, the range's, and the one that the value came from.
 // Each is off by a few parts in 1e16.
 const conversion_error = 1e-14
 
 fn slack_for(route: Route, precision: Precision) -> Slack {
   storage_error = if precision is :rounds(fraction) { fraction } else { 0.0 }
-  is_exact = route.for_values is :unchanged and route.for_range is :unchanged
   Slack {
-    fraction: if is_exact { storage_error } else { storage_error + conversion_error },
+    fraction: if route.is_exact() { storage_error } else { storage_error + conversion_error },
     offset: route.for_values.apply(0.0).abs() + route.for_range.apply(0.0).abs(),
   }
 }
@@ -80,11 +96,19 @@ every Decimal is Numeric {
   fn precision() -> Precision { :steps(F64(Self.units(1))) }
   fn to_float(self) -> F64 { F64(self) }
   fn nearest(value: F64) -> Self? { Self.from_float(value, :half_even) }
+
+  // A float stands for the digits that it prints as, so a range's 0.1 is exactly one tenth.
+  fn side_of_float(self) -> Int {
+    if -1_000_000_000_000_000 < @units < 1_000_000_000_000_000 { return 0 }
+    printed = Self.from_float(F64(self), :half_even) else return -@units.sign()
+    (@units - printed.units).sign()
+  }
 }
 
 Int is Numeric {
   fn to_float(self) -> F64 { F64(self) }
   fn nearest(value: F64) -> Int? { value.round().to_int() }
+  fn side_of_float(self) -> Int { integer_side(self) }
 }
 
 i8 is Numeric {
@@ -120,9 +144,21 @@ u32 is Numeric {
 u64 is Numeric {
   fn to_float(self) -> F64 { F64(self) }
   fn nearest(value: F64) -> u64? { u64.of(try Int.nearest(value)) }
+  fn side_of_float(self) -> Int { integer_side(self) }
 }
 
 i128 is Numeric {
   fn to_float(self) -> F64 { F64(self) }
   fn nearest(value: F64) -> i128? { i128(try Int.nearest(value)) }
+  fn side_of_float(self) -> Int { integer_side(self) }
+}
+
+fn integer_side(number: i128) -> Int {
+  if -(1 << 53) <= number <= 1 << 53 { return 0 }
+
+  // The float is its first 53 bits, followed by zeros.
+  (fraction, exponent) = F64(number).frexp()
+  digits = fraction.ldexp(53).to_int() else panic("a float has 53 bits")
+  rounded = i128(digits).checked_mul(i128(1) << (exponent - 53)) else return -1
+  Int((number - rounded).sign())
 }

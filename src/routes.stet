@@ -10,6 +10,9 @@ import ./systems { System }
 // Values come from the source system's unit, but a range always comes from the declared one.
 pub data Route { target_unit: Text, for_values: Conversion, for_range: Conversion }
 
+// Whether a value can be compared with its range without converting either.
+pub fn Route.is_exact(self) -> Bool { @for_values is :unchanged and @for_range is :unchanged }
+
 // The route of a count or a pure number.
 pub const no_unit = Route { target_unit: "", for_values: :unchanged, for_range: :unchanged }
 

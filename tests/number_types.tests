@@ -52,6 +52,54 @@ test "a count can have a range" {
     == [BadValue { path: "runs", problem }]
 }
 
+type Share = Decimal(18)
+
+data Long { total: Int, serial: u64, wide: i128, share: Share }
+
+Long is Measured {
+  total as count.between(-1e16, 1e16)
+  serial as count.between(1e18, 1e19)
+  wide as count.between(-1e22, 1e21)
+  share as units.unitless.between(0.1, 0.7)
+}
+
+test "a range is exact for a number with more digits than a float has" {
+  inward = each(-1000, -3, -1, 0, 1, 3, 1000)
+  (total, serial, wide, share) = each(
+    (-(10.pow(16)), i128(10.pow(18)), -i128(10.pow(11)) * 10.pow(11), Share(0.1)),
+    (10.pow(16), i128(10.pow(18)) * 10, i128(10.pow(11)) * 10.pow(10), Share(0.7)),
+  )
+  step = if total < 0 { inward } else { -inward }
+  long = Long {
+    total: total + step,
+    serial: u64(serial + step),
+    wide: wide + step,
+    share: share + Share.units(step),
+  }
+
+  expect reported(() => convert(long, si, us_customary)).map(bad => bad.path).join(" ")
+    == if inward < 0 { "total serial wide share" } else { "" }
+}
+
+data Limits { total: Int, serial: u64, wide: i128, share: Share }
+
+// Each end is the float that its type's largest or smallest number rounds to.
+Limits is Measured {
+  total as count.between(-9223372036854775808.0, 9223372036854775808.0)
+  serial as count.at_most(18446744073709551616.0)
+  wide as count.between(-1.7014118346046923e38, 1.7014118346046923e38)
+  share as units.unitless.between(-9.223372036854776, 9.223372036854776)
+}
+
+test "a type's own limits are inside a range that ends at their floats" {
+  (total, serial, wide) = each(
+    (Int.min_value(), u64(0), i128.min_value()),
+    (Int.max_value(), u64.max_value(), i128.max_value()),
+  )
+  limits = Limits { total, serial, wide, share: Share.units(total) }
+  expect convert(limits, si, us_customary) == limits
+}
+
 data Lengths<N> { values: List<N> }
 Lengths<N: Measured> is Measured { values as unit(:length, "ft") }
 
