@@ -63,6 +63,29 @@ pub fn convert_site(site: Site, from: System, to: System, factors: Map<Text, Fac
   units.convert(site, from, to, name => factors.get(name))
 }
 
+pub type Hundredths = Decimal(2)
+
+// This has each kind of number, so that the claims in src/numbers.stet are proved for them all.
+pub data Widths {
+  floats: (F32, F64),
+  signed: (i8, i16, i32, Int, i128),
+  unsigned: (u8, u16, u32, u64),
+  decimal: Hundredths,
+}
+
+Widths is Measured {
+  floats as unit(:length, "ft")
+  signed as unit(:length, "ft")
+  unsigned as unit(:length, "ft")
+  decimal as unit(:length, "ft")
+}
+
+pub fn convert_widths(widths: Widths, from: System, to: System) -> Widths fails Failure {
+  claim if succeeds and identical(from, to) { identical(result, widths) }
+
+  units.convert(widths, from, to)
+}
+
 pub data Draft { title: Text, width: F64, height: F64?, copies: List<Int>, probe: Probe }
 
 Draft is Measured { width as unit(:length, "m") }

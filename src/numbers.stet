@@ -1,6 +1,7 @@
 // Converts the number in one field.
 
 import ./failure { ValueProblem }
+import ./promises
 import ./ranges { Range, Slack }
 import ./routes { Route }
 
@@ -17,18 +18,21 @@ pub trait Numeric: Plain {
 
   // Returns none if the value is beyond the type's limits.
   nearest(value: F64) -> Self? uses nothing
+    claim if result is some(stored) and Self.precision() is :rounds(fraction) {
+      promises.is_rounded(stored.to_float(), value, fraction)
+    }
 }
 
 pub fn convert<N: Numeric>(number: N, route: Route, declared: Range) -> N fails ValueProblem {
-  spec allowed = declared.converted(route.for_range)
-  spec amount = route.for_values.apply(number.to_float())
-  spec is_inside =
-    allowed.has(amount) and not (route.is_exact() and only_rounds_into(number, allowed))
+  spec is_inside = promises.is_inside(number, route, declared)
 
   claim if is_inside { never (fails :out_of_range(_, _, _)) }
   claim if is_inside and route.for_values is :unchanged { succeeds }
-  claim if succeeds {
-    allowed.has(amount) or allowed.nearly_has(amount, slack_for(route, N.precision()))
+  claim if succeeds { promises.converts_to(number, result, route, declared) }
+  claim if fails :out_of_range(value, range, unit) {
+    identical(value, promises.amount(number, route))
+      and identical(range, declared.converted(route.for_range))
+      and unit == route.target_unit
   }
 
   value = number.to_float()
@@ -49,8 +53,9 @@ pub fn convert<N: Numeric>(number: N, route: Route, declared: Range) -> N fails 
   stored = N.nearest(admitted) else fail :does_not_fit(converted)
   if N.precision() is :steps(step) {
     // An exact type promises every digit, so none may be lost in the float arithmetic or dropped.
-    if max(slack.at(value), slack.at(admitted)) > step / 10.0 { fail :too_many_digits }
-    if (stored.to_float() - admitted).abs() > slack.at(admitted) { fail :does_not_fit(converted) }
+    margin = slack.at(admitted)
+    if not (slack.at(value) <= step / 10.0 and margin <= step / 10.0) { fail :too_many_digits }
+    if not ((stored.to_float() - admitted).abs() <= margin) { fail :does_not_fit(converted) }
   }
 
   stored

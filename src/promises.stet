@@ -1,0 +1,84 @@
+// What the claims promise about one number. The limits are written out here, and not taken from the
+// code, so that widening one there breaks a proof.
+
+import ./numbers { Numeric, Precision }
+import ./ranges { Range }
+import ./routes { Route }
+
+// The number in the target unit, before it's stored.
+pub spec fn amount<N: Numeric>(number: N, route: Route) -> F64 {
+  route.for_values.apply(number.to_float())
+}
+
+pub spec fn is_inside<N: Numeric>(number: N, route: Route, declared: Range) -> Bool {
+  declared.converted(route.for_range).has(amount(number, route))
+    and not is_past_by_a_lost_digit(number, route, declared)
+}
+
+// Outside by more than rounding can explain. A number within the margin is neither this nor inside.
+pub spec fn is_outside<N: Numeric>(number: N, route: Route, declared: Range) -> Bool {
+  admitted(number, route, declared) is none or is_past_by_a_lost_digit(number, route, declared)
+}
+
+spec fn is_past_by_a_lost_digit<N: Numeric>(number: N, route: Route, declared: Range) -> Bool {
+  value = number.to_float()
+  changes_nothing(route)
+    and ((declared.low == value and number.side_of_float() < 0)
+      or (declared.high == value and number.side_of_float() > 0))
+}
+
+// The amount if it's in the converted range, or else an end that it's within the margin of.
+spec fn admitted<N: Numeric>(number: N, route: Route, declared: Range) -> F64? {
+  range = declared.converted(route.for_range)
+  value = amount(number, route)
+  if range.has(value) { return value }
+  if range.low is some(low) and value < low {
+    return if low - value < margin(low, route, N.precision()) { low } else { none }
+  }
+
+  high = try range.high
+  if value > high and value - high < margin(high, route, N.precision()) { high } else { none }
+}
+
+// Whether `stored` is a right answer for `number`.
+pub spec fn converts_to<N: Numeric>(number: N, stored: N, route: Route, declared: Range) -> Bool {
+  if is_outside(number, route, declared) { return false }
+  if route.for_values is :unchanged { return identical(stored, number) }
+  not is_lost(number.to_float(), route)
+    and admitted(number, route, declared) is some(value)
+    and holds(stored, value, route)
+}
+
+// Whether the arithmetic overflows, or gets too near zero to keep its digits.
+pub spec fn is_lost(value: F64, route: Route) -> Bool {
+  :linear(_, plus, _) = route.for_values else return false
+  converted = route.for_values.apply(value)
+  (value.is_finite() and not converted.is_finite())
+    or (value != 0.0 and plus == 0.0 and converted.abs() < F64.smallest_normal())
+}
+
+// Whether `stored` is the value, and wasn't cut to fit its type.
+spec fn holds<N: Numeric>(stored: N, value: F64, route: Route) -> Bool {
+  error = (stored.to_float() - value).abs()
+  match N.precision() {
+    :rounds(fraction) => is_rounded(stored.to_float(), value, fraction)
+    :steps(step) => error <= margin(value, route, :steps(step)) and error <= step / 10.0
+  }
+}
+
+// An F64 is stored exactly, and an F32 to about 7 digits.
+pub spec fn is_rounded(stored: F64, value: F64, fraction: F64) -> Bool {
+  stored == value
+    or (stored.is_nan() and value.is_nan())
+    or (fraction > 0.0 and value.is_finite() and (stored - value).abs() <= 2e-7 * value.abs())
+}
+
+spec fn margin(value: F64, route: Route, precision: Precision) -> F64 {
+  storage = if precision is :rounds(fraction) and fraction > 0.0 { 6e-8 } else { 0.0 }
+  zeros = route.for_values.apply(0.0).abs() + route.for_range.apply(0.0).abs()
+  (if changes_nothing(route) { storage } else { storage + 1e-14 }) * (value.abs() + zeros)
+}
+
+spec fn changes_nothing(route: Route) -> Bool {
+  route.for_values is :unchanged and route.for_range is :unchanged
+}
