@@ -6,6 +6,8 @@ import uuid
 import ./declaration { Declaration }
 import ./failure { BadValue, Failure, ValueProblem }
 import ./numbers { Numeric }
+import ./promises
+import ./scope { Scope }
 import ./spot { Spot }
 import ./survey { Survey, field_path, value_path }
 
@@ -21,11 +23,12 @@ pub trait Measured: Owned + Copy reads, builds {
   // Carries on after a bad value, so that all of them are reported. The result is then of no use.
   internal converted(self, at: Spot, edit bad: List<BadValue>) -> Self uses nothing
     claim bad.size >= (old bad).size
-    claim if bad.size == (old bad).size { @has_shape_of(result) }
+    claim if bad.size == (old bad).size { @converts_to(result, at.scope()) }
     claim if at.is_still() { identical(result, self) }
 
-  // Whether two values differ in nothing but their numbers.
-  internal spec has_shape_of(self, other: Self) -> Bool
+  // Whether `other` has a right answer for each of this value's numbers, and differs in nothing
+  // else.
+  internal spec converts_to(self, other: Self, scope: Scope) -> Bool
 }
 
 // A type that holds no measurement, and is copied as it is.
@@ -56,7 +59,7 @@ fn make_survey<T: Measured>() -> Survey {
 }
 
 pub fn convert<T: Measured>(value: T, at: Spot) -> T fails Failure {
-  claim if succeeds { value.has_shape_of(result) }
+  claim if succeeds { value.converts_to(result, at.scope()) }
   claim if succeeds and at.is_still() { identical(result, value) }
 
   var bad = List<BadValue>()
@@ -70,7 +73,7 @@ every Untouched is Measured {
 
   fn converted(self, _at: Spot, edit _bad: List<BadValue>) -> Self { self }
 
-  spec fn has_shape_of(self, other: Self) -> Bool { identical(self, other) }
+  spec fn converts_to(self, other: Self, _scope: Scope) -> Bool { identical(self, other) }
 }
 
 every Numeric is Measured {
@@ -86,7 +89,9 @@ every Numeric is Measured {
     }
   }
 
-  spec fn has_shape_of(self, _other: Self) -> Bool { true }
+  spec fn converts_to(self, other: Self, scope: Scope) -> Bool {
+    promises.converts_to(self, other, scope.route, scope.range)
+  }
 }
 
 Optional<T: Measured> is Measured {
@@ -98,9 +103,9 @@ Optional<T: Measured> is Measured {
     if self is some(value) { some(value.converted(at, edit bad)) } else { none }
   }
 
-  spec fn has_shape_of(self, other: T?) -> Bool {
+  spec fn converts_to(self, other: T?, scope: Scope) -> Bool {
     if self is some(value) {
-      other is some(another) and value.has_shape_of(another)
+      other is some(another) and value.converts_to(another, scope)
     } else {
       other is none
     }
@@ -120,8 +125,8 @@ List<T: Measured> is Measured {
     items
   }
 
-  spec fn has_shape_of(self, other: List<T>) -> Bool {
-    @size == other.size and every i in 0..@size { self[i].has_shape_of(other[i]) }
+  spec fn converts_to(self, other: List<T>, scope: Scope) -> Bool {
+    @size == other.size and every i in 0..@size { self[i].converts_to(other[i], scope) }
   }
 }
 
@@ -137,8 +142,8 @@ Array<T: Measured, n> is Measured {
     items
   }
 
-  spec fn has_shape_of(self, other: [T; n]) -> Bool {
-    every i in 0..n { self[i].has_shape_of(other[i]) }
+  spec fn converts_to(self, other: [T; n], scope: Scope) -> Bool {
+    every i in 0..n { self[i].converts_to(other[i], scope) }
   }
 }
 
@@ -152,14 +157,25 @@ Map<K: Untouched + Key + Shown, V: Measured> is Measured {
     proof maps_go_by_entries()
 
     var entries = copy self
-    for key, value in self { entries[key] = value.converted(at.key("{key}"), edit bad) }
+    for key, value in self {
+      invariant entries.size == @size and bad.size >= (old bad).size
+      invariant every other, _ in self { entries.has(other) }
+      invariant if bad.size == (old bad).size {
+        every done, before in self {
+          _rest.has(done)
+            or (entries.get(done) is some(after) and before.converts_to(after, at.scope()))
+        }
+      }
+
+      entries[key] = value.converted(at.key("{key}"), edit bad)
+    }
 
     entries
   }
 
-  spec fn has_shape_of(self, other: Map<K, V>) -> Bool {
-    every key, value in self {
-      other.get(key) is some(another) and value.has_shape_of(another)
+  spec fn converts_to(self, other: Map<K, V>, scope: Scope) -> Bool {
+    @size == other.size and every key, value in self {
+      other.get(key) is some(another) and value.converts_to(another, scope)
     }
   }
 }
@@ -180,9 +196,9 @@ every tuple type is Measured {
     }
   }
 
-  spec fn has_shape_of(self, other: Self) -> Bool {
+  spec fn converts_to(self, other: Self, scope: Scope) -> Bool {
     for part<F> in Self {
-      if not self[part].has_shape_of(other[part]) { return false }
+      if not self[part].converts_to(other[part], scope) { return false }
     }
 
     true
@@ -214,9 +230,9 @@ every record of Measured is Measured {
     }
   }
 
-  spec fn has_shape_of(self, other: Self) -> Bool {
+  spec fn converts_to(self, other: Self, scope: Scope) -> Bool {
     for part<F> in Self {
-      if not self[part].has_shape_of(other[part]) { return false }
+      if not self[part].converts_to(other[part], scope.field(part.note)) { return false }
     }
 
     true
@@ -255,12 +271,12 @@ every variant of Measured is Measured {
     }
   }
 
-  spec fn has_shape_of(self, other: Self) -> Bool {
+  spec fn converts_to(self, other: Self, scope: Scope) -> Bool {
     match self {
       for case(values) => {
         case(others) = other else return false
         for part<F> in case {
-          if not values[part].has_shape_of(others[part]) { return false }
+          if not values[part].converts_to(others[part], scope.field(case.note)) { return false }
         }
 
         true
@@ -287,9 +303,9 @@ every wrapper of Measured is Measured {
     }
   }
 
-  spec fn has_shape_of(self, other: Self) -> Bool {
+  spec fn converts_to(self, other: Self, scope: Scope) -> Bool {
     for part<F> in Self {
-      if not self[part].has_shape_of(other[part]) { return false }
+      if not self[part].converts_to(other[part], scope) { return false }
     }
 
     true

@@ -4,6 +4,7 @@ import ./declaration { Declaration }
 import ./failure { BadValue, ValueProblem }
 import ./ranges { Range }
 import ./routes { Route, Routes, change_nothing, no_unit }
+import ./scope { Scope }
 import ./survey { add_field }
 
 // A spot only borrows its parent, so no path is written out unless a value has to be reported.
@@ -21,6 +22,8 @@ type Step = root | field(Str) | position(Int) | item(Int) | key(Str)
 pub spec fn Spot.is_still(self) -> Bool {
   @route.for_values is :unchanged and change_nothing(@routes)
 }
+
+pub spec fn Spot.scope(self) -> Scope { Scope { routes: @routes, route: @route, range: @range } }
 
 pub fn root(routes: Routes) -> Spot {
   Spot { routes, route: no_unit, range: Range {}, parent: none, step: :root }
