@@ -23,6 +23,34 @@ pub spec fn change_nothing(routes: Routes) -> Bool {
   every _, route in routes { route.for_values is :unchanged }
 }
 
+// A unit's route, or none if it has none. These three ask the lookup afresh each time, so the
+// claims that use them also cover `Answers`.
+pub spec fn route_of(
+  unit: Unit,
+  source: System,
+  target: System,
+  lookup: readonly fn(Str) -> Factor?,
+) -> Route? {
+  source_unit = try source.unit_for(unit)
+  target_unit = try target.unit_for(unit)
+  Route {
+    target_unit: target_unit.name,
+    for_values: try link_of(source_unit, target_unit, lookup),
+    for_range: try link_of(unit, target_unit, lookup),
+  }
+}
+
+spec fn link_of(source: Unit, target: Unit, lookup: readonly fn(Str) -> Factor?) -> Conversion? {
+  source_factor = try factor_of(source, lookup)
+  target_factor = try factor_of(target, lookup)
+  if source == target { :unchanged } else { conversion.between(source_factor, target_factor) }
+}
+
+spec fn factor_of(unit: Unit, lookup: readonly fn(Str) -> Factor?) -> Factor? {
+  found = try (lookup(unit.name) else catalog.built_in(unit.name))
+  if found.dimension == unit.dimension and found.is_valid() { found } else { none }
+}
+
 pub fn plan(
   found: Survey,
   source: System,
@@ -30,11 +58,38 @@ pub fn plan(
   lookup: readonly fn(Str) -> Factor?,
 ) -> Routes fails Failure {
   claim if succeeds and identical(source, target) { change_nothing(result) }
+  claim succeeds
+    == (found.undeclared.is_empty() and found.flawed.is_empty() and every field in found.declared {
+      if field.declaration.unit is some(unit) { route_of(unit, source, target, lookup) is not none }
+    })
+
+  claim if succeeds {
+    every field in found.declared {
+      if field.declaration.unit is some(unit) {
+        identical(result.get(unit.name), route_of(unit, source, target, lookup))
+      }
+    }
+  }
 
   if not found.undeclared.is_empty() { fail :missing_units(found.undeclared) }
 
   var answers = Answers(), routes = Routes(), bad = copy found.flawed
-  for field in found.declared {
+  for done, field in found.declared {
+    invariant are_current(answers, lookup)
+    invariant bad.is_empty()
+      == (found.flawed.is_empty() and every earlier in found.declared[..done] {
+        if earlier.declaration.unit is some(unit) {
+          route_of(unit, source, target, lookup) is not none
+        }
+      })
+
+    invariant every earlier in found.declared[..done] {
+      if earlier.declaration.unit is some(unit)
+          and route_of(unit, source, target, lookup) is some(expected) {
+        identical(routes.get(unit.name), some(expected))
+      }
+    }
+
     unit = field.declaration.unit else continue
     routes[unit.name] = route(unit, source, target, edit answers, lookup) catch problem {
       bad.push(BadField { path: field.path, problem })
@@ -49,6 +104,10 @@ pub fn plan(
 // The lookup is asked about each name once, so that a unit can't change size within a record.
 type Answers = Map<Text, Factor?>
 
+spec fn are_current(answers: Answers, lookup: readonly fn(Str) -> Factor?) -> Bool {
+  every name, answer in answers { identical(answer, lookup(name) else catalog.built_in(name)) }
+}
+
 fn route(
   unit: Unit,
   source: System,
@@ -57,6 +116,13 @@ fn route(
   lookup: readonly fn(Str) -> Factor?,
 ) -> Route fails FieldProblem {
   claim if succeeds and identical(source, target) { result.for_values is :unchanged }
+  claim if are_current(old answers, lookup) {
+    are_current(answers, lookup)
+      and identical(
+        route_of(unit, source, target, lookup),
+        if succeeds { some(result) } else { none },
+      )
+  }
 
   _ = factor(unit, edit answers, lookup)
   source_unit = source.unit_for(unit) else fail :not_in_system(unit.dimension)
@@ -74,6 +140,11 @@ fn link(
   edit answers: Answers,
   lookup: readonly fn(Str) -> Factor?,
 ) -> Conversion fails FieldProblem {
+  claim if are_current(old answers, lookup) {
+    are_current(answers, lookup)
+      and identical(link_of(source, target, lookup), if succeeds { some(result) } else { none })
+  }
+
   source_factor = factor(source, edit answers, lookup)
   if source == target { return :unchanged }
   conversion.between(source_factor, factor(target, edit answers, lookup))
@@ -82,6 +153,11 @@ fn link(
 
 fn factor(unit: Unit, edit answers: Answers, lookup: readonly fn(Str) -> Factor?) -> Factor
     fails FieldProblem {
+  claim if are_current(old answers, lookup) {
+    are_current(answers, lookup)
+      and identical(factor_of(unit, lookup), if succeeds { some(result) } else { none })
+  }
+
   // The caller's units come first, so that a new built-in name can't change what theirs mean.
   answer =
     answers.get_or_insert_by(unit.name, () => lookup(unit.name) else catalog.built_in(unit.name))
