@@ -1,19 +1,26 @@
 // This file is only here for its proofs, and the package's users can't import it. Generic code is
 // proved for the types that it's given, so this gives it a record with each kind of member.
 
+part proofs/site
+
+import ./src/declaration { Unit }
+import ./src/measured
+import ./src/promises { converts_to }
+import ./src/ranges { Range }
+import ./src/routes { Route, Routes, no_unit, route_of }
 import ./units { Factor, Failure, Measured, System, count, unit }
 
 pub data Probe { label: Text, is_live: Bool, depth: F64?, readings: List<F64?> }
 
 Probe is Measured {
   depth as unit(:length, "mm").between(0.0, 900.0)
-  readings as unit(:temperature, "degC")
+  readings as unit(:temperature, "degC").at_least(-273.15)
 }
 
 pub type Cover = open | lid(maker: Text, width: Positive)
 pub type Positive = F64 where it > 0.0
 
-Cover is Measured { lid as unit(:length, "in") }
+Cover is Measured { lid as unit(:length, "in").at_most(36.0) }
 
 pub data Site {
   name: Text,
@@ -26,9 +33,9 @@ pub data Site {
 }
 
 Site is Measured {
-  visits as count
+  visits as count.at_least(1.0)
   masses as unit(:mass, "g")
-  gauge as unit(:pressure, "kPa")
+  gauge as unit(:pressure, "kPa").between(50.0, 200.0)
 }
 
 // These spell out by hand what has to stay the same, and share nothing with the walk.
@@ -42,6 +49,22 @@ spec fn are_alike(a: Probe, b: Probe) -> Bool {
 
 spec fn maker_of(cover: Cover) -> Text? {
   if cover is :lid(maker, _) { maker } else { none }
+}
+
+// For a site in its declared units. This shares nothing with the package, and has no margin.
+spec fn is_in_range(site: Site) -> Bool {
+  site.visits >= 1
+    and 50.0 <= site.gauge.1 <= 200.0
+    and (if site.cover is :lid(_, width) { width <= 36.0 } else { true })
+    and (if site.spare is some(probe) { is_probe_in_range(probe) } else { true })
+    and every probe in site.probes { is_probe_in_range(probe) }
+}
+
+spec fn is_probe_in_range(probe: Probe) -> Bool {
+  (if probe.depth is some(depth) { 0.0 <= depth <= 900.0 } else { true })
+    and every reading in probe.readings {
+      if reading is some(value) { value >= -273.15 }
+    }
 }
 
 pub fn convert_site(site: Site, from: System, to: System, factors: Map<Text, Factor>) -> Site
@@ -60,7 +83,82 @@ pub fn convert_site(site: Site, from: System, to: System, factors: Map<Text, Fac
       and every i in 0..site.probes.size { are_alike(site.probes[i], result.probes[i]) }
   }
 
-  units.convert(site, from, to, name => factors.get(name))
+  convert_numbers(site, from, to, name => factors.get(name))
+}
+
+// The routes of Site's units from one system to another.
+spec data SiteRoutes { mm: Route, celsius: Route, inch: Route, gram: Route, kilopascal: Route }
+
+spec fn site_routes(from: System, to: System, lookup: readonly fn(Str) -> Factor?) -> SiteRoutes? {
+  SiteRoutes {
+    mm: try route_of(Unit { dimension: :length, name: "mm" }, from, to, lookup),
+    celsius: try route_of(Unit { dimension: :temperature, name: "degC" }, from, to, lookup),
+    inch: try route_of(Unit { dimension: :length, name: "in" }, from, to, lookup),
+    gram: try route_of(Unit { dimension: :mass, name: "g" }, from, to, lookup),
+    kilopascal: try route_of(Unit { dimension: :pressure, name: "kPa" }, from, to, lookup),
+  }
+}
+
+// The declared ranges again, so that the claims don't rely on the walk to find them.
+const depths = Range { low: 0.0, high: 900.0 }
+const temperatures = Range { low: -273.15 }
+const lid_widths = Range { high: 36.0 }
+const pressures = Range { low: 50.0, high: 200.0 }
+const visit_counts = Range { low: 1.0 }
+
+spec fn is_converted(a: Site, b: Site, via: SiteRoutes) -> Bool {
+  converts_to(a.visits, b.visits, no_unit, visit_counts)
+    and (every i in 0..2 { converts_to(a.masses[i], b.masses[i], via.gram, Range {}) })
+    and converts_to(a.gauge.1, b.gauge.1, via.kilopascal, pressures)
+    and is_optional_converted(width_of(a.cover), width_of(b.cover), via.inch, lid_widths)
+    and (a.spare is none) == (b.spare is none)
+    and (if a.spare is some(x) and b.spare is some(y) {
+      is_probe_converted(x, y, via)
+    } else {
+      true
+    })
+    and a.probes.size == b.probes.size
+    and every i in 0..a.probes.size { is_probe_converted(a.probes[i], b.probes[i], via) }
+}
+
+spec fn is_probe_converted(a: Probe, b: Probe, via: SiteRoutes) -> Bool {
+  is_optional_converted(a.depth, b.depth, via.mm, depths)
+    and a.readings.size == b.readings.size
+    and every i in 0..a.readings.size {
+      is_optional_converted(a.readings[i], b.readings[i], via.celsius, temperatures)
+    }
+}
+
+spec fn is_optional_converted(a: F64?, b: F64?, route: Route, range: Range) -> Bool {
+  if a is some(x) { b is some(y) and converts_to(x, y, route, range) } else { b is none }
+}
+
+spec fn width_of(cover: Cover) -> F64? {
+  if cover is :lid(_, width) { F64(width) } else { none }
+}
+
+fn convert_numbers(
+  site: Site,
+  from: System,
+  to: System,
+  lookup: readonly fn(Str) -> Factor?,
+) -> Site fails Failure {
+  claim if succeeds {
+    site_routes(from, to, lookup) is some(via) and is_converted(site, result, via)
+  }
+
+  claim if succeeds and identical(to, units.as_declared) { is_in_range(result) }
+
+  converted = units.convert(site, from, to, lookup)
+  proof if routes.plan(measured.survey_of<Site>, from, to, lookup) returns planned {
+    has_site_routes(planned, from, to, lookup)
+    if site_routes(from, to, lookup) is some(via) {
+      site_is_converted(site, converted, planned, via)
+      if identical(to, units.as_declared) { site_ends_in_range(site, converted, via) }
+    }
+  }
+
+  converted
 }
 
 pub type Hundredths = Decimal(2)

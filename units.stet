@@ -71,6 +71,10 @@ pub fn convert<T: Measured>(
   claim (fails :missing_units(_)) == (undeclared.size > 0)
   claim if fails :missing_units(paths) { paths == undeclared and measured.convert never called }
   claim if succeeds and identical(from, to) { identical(result, record) }
+  claim if succeeds {
+    routes.plan(measured.survey_of<T>, from, to, lookup) returns planned
+      and measured.is_conversion(record, result, planned)
+  }
 
   planned = routes.plan(measured.survey_of<T>, from, to, lookup)
   measured.convert(record, spot.root(planned))

@@ -7,6 +7,7 @@ import ./declaration { Declaration }
 import ./failure { BadValue, Failure, ValueProblem }
 import ./numbers { Numeric }
 import ./promises
+import ./routes { Routes }
 import ./scope { Scope }
 import ./spot { Spot }
 import ./survey { Survey, field_path, value_path }
@@ -56,6 +57,10 @@ fn make_survey<T: Measured>() -> Survey {
   var found = Survey {}
   _ = T.survey("", none, edit found)
   found
+}
+
+pub spec fn is_conversion<T: Measured>(before: T, after: T, routes: Routes) -> Bool {
+  before.converts_to(after, scope.root(routes))
 }
 
 pub fn convert<T: Measured>(value: T, at: Spot) -> T fails Failure {

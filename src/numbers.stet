@@ -106,7 +106,7 @@ every Decimal is Numeric {
   fn side_of_float(self) -> Int {
     if -1_000_000_000_000_000 < @units < 1_000_000_000_000_000 { return 0 }
     printed = Self.from_float(F64(self), :half_even) else return -@units.sign()
-    (@units - printed.units).sign()
+    if self == printed { 0 } else if self > printed { 1 } else { -1 }
   }
 }
 
@@ -159,11 +159,12 @@ i128 is Numeric {
 }
 
 fn integer_side(number: i128) -> Int {
-  if -(1 << 53) <= number <= 1 << 53 { return 0 }
+  // A float holds an integer exactly once all but its first 53 bits are cleared.
+  var below = number
+  for dropped in 0..75 {
+    if -(1 << 53) <= (below >> dropped) <= 1 << 53 { break }
+    below &= ~(i128(1) << dropped)
+  }
 
-  // The float is its first 53 bits, followed by zeros.
-  (fraction, exponent) = F64(number).frexp()
-  digits = fraction.ldexp(53).to_int() else panic("a float has 53 bits")
-  rounded = i128(digits).checked_mul(i128(1) << (exponent - 53)) else return -1
-  Int((number - rounded).sign())
+  if below == number { 0 } else if F64(below) == F64(number) { 1 } else { -1 }
 }

@@ -1,0 +1,70 @@
+// Lemmas that get from the claims about any record to those that proved.stet spells out for Site.
+
+part of proved
+
+spec fn agrees(planned: Routes, via: SiteRoutes) -> Bool {
+  identical(planned.get("mm"), some(via.mm))
+    and identical(planned.get("degC"), some(via.celsius))
+    and identical(planned.get("in"), some(via.inch))
+    and identical(planned.get("g"), some(via.gram))
+    and identical(planned.get("kPa"), some(via.kilopascal))
+}
+
+proof fn has_site_routes(
+  planned: Routes,
+  from: System,
+  to: System,
+  lookup: readonly fn(Str) -> Factor?,
+) {
+  require routes.plan(measured.survey_of<Site>, from, to, lookup) returns found
+    and identical(found, planned)
+
+  claim site_routes(from, to, lookup) is some(via) and agrees(planned, via)
+}
+
+proof fn site_is_converted(a: Site, b: Site, planned: Routes, via: SiteRoutes) {
+  require measured.is_conversion(a, b, planned), agrees(planned, via)
+
+  claim is_converted(a, b, via)
+
+  if a.spare is some(x) and b.spare is some(y) { probe_is_converted(x, y, planned, via) }
+  prove every i in 0..a.probes.size { is_probe_converted(a.probes[i], b.probes[i], via) } by {
+    probe_is_converted(a.probes[i], b.probes[i], planned, via)
+  }
+}
+
+proof fn probe_is_converted(a: Probe, b: Probe, planned: Routes, via: SiteRoutes) {
+  require measured.is_conversion(a, b, planned), agrees(planned, via)
+
+  claim is_probe_converted(a, b, via)
+}
+
+spec fn keeps_ranges(via: SiteRoutes) -> Bool {
+  via.mm.for_range is :unchanged
+    and via.celsius.for_range is :unchanged
+    and via.inch.for_range is :unchanged
+    and via.kilopascal.for_range is :unchanged
+}
+
+proof fn site_ends_in_range(a: Site, b: Site, via: SiteRoutes) {
+  require is_converted(a, b, via), keeps_ranges(via)
+
+  claim is_in_range(b)
+
+  if a.spare is some(x) and b.spare is some(y) { probe_ends_in_range(x, y, via) }
+  prove every i in 0..b.probes.size { is_probe_in_range(b.probes[i]) } by {
+    probe_ends_in_range(a.probes[i], b.probes[i], via)
+  }
+}
+
+proof fn probe_ends_in_range(a: Probe, b: Probe, via: SiteRoutes) {
+  require is_probe_converted(a, b, via), keeps_ranges(via)
+
+  claim is_probe_in_range(b)
+
+  prove every i in 0..b.readings.size {
+    if b.readings[i] is some(value) { value >= -273.15 }
+  } by {
+    prove a.readings[i] is not none
+  }
+}
