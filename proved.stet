@@ -8,7 +8,7 @@ import ./src/measured
 import ./src/promises { converts_to }
 import ./src/ranges { Range }
 import ./src/routes { Route, Routes, no_unit, route_of }
-import ./units { Factor, Failure, Measured, System, count, unit }
+import ./units { Factor, Failure, Measured, System, as_declared, count, no_custom_units, unit }
 
 pub data Probe { label: Text, is_live: Bool, depth: F64?, readings: List<F64?> }
 
@@ -147,18 +147,43 @@ fn convert_numbers(
     site_routes(from, to, lookup) is some(via) and is_converted(site, result, via)
   }
 
-  claim if succeeds and identical(to, units.as_declared) { is_in_range(result) }
+  claim if succeeds and identical(to, as_declared) { is_in_range(result) }
 
   converted = units.convert(site, from, to, lookup)
   proof if routes.plan(measured.survey_of<Site>, from, to, lookup) returns planned {
     has_site_routes(planned, from, to, lookup)
     if site_routes(from, to, lookup) is some(via) {
       site_is_converted(site, converted, planned, via)
-      if identical(to, units.as_declared) { site_ends_in_range(site, converted, via) }
+      if identical(to, as_declared) { site_ends_in_range(site, converted, via) }
     }
   }
 
   converted
+}
+
+// Unlike the claims above, this one can't be met by refusing every site.
+pub fn keep_site(site: Site) -> Site fails Failure {
+  claim succeeds == is_in_range(site)
+  claim if succeeds { identical(result, site) }
+
+  keep_site_with(site, no_custom_units)
+}
+
+fn keep_site_with(site: Site, lookup: readonly fn(Str) -> Factor?) -> Site fails Failure {
+  claim if site_routes(as_declared, as_declared, lookup) is not none {
+    succeeds == is_in_range(site)
+  }
+
+  claim if succeeds { identical(result, site) }
+
+  proof if routes.plan(measured.survey_of<Site>, as_declared, as_declared, lookup) returns planned {
+    has_site_routes(planned, as_declared, as_declared, lookup)
+    if site_routes(as_declared, as_declared, lookup) is some(via) and is_in_range(site) {
+      site_has_no_stray(site, planned, via)
+    }
+  }
+
+  convert_numbers(site, as_declared, as_declared, lookup)
 }
 
 pub type Hundredths = Decimal(2)

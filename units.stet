@@ -76,6 +76,10 @@ pub fn convert<T: Measured>(
       and measured.is_conversion(record, result, planned)
   }
 
+  claim if routes.plan(measured.survey_of<T>, from, to, lookup) returns planned {
+    if identical(from, to) and measured.is_in_range(record, planned) { succeeds }
+  }
+
   planned = routes.plan(measured.survey_of<T>, from, to, lookup)
   measured.convert(record, spot.root(planned))
 }

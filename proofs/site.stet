@@ -68,3 +68,9 @@ proof fn probe_ends_in_range(a: Probe, b: Probe, via: SiteRoutes) {
     prove a.readings[i] is not none
   }
 }
+
+proof fn site_has_no_stray(site: Site, planned: Routes, via: SiteRoutes) {
+  require is_in_range(site), agrees(planned, via), keeps_ranges(via), routes.change_nothing(planned)
+
+  claim measured.is_in_range(site, planned)
+}

@@ -86,6 +86,17 @@ test "each unit matches its definition" {
   }
 }
 
+test "any two built-in units of a dimension convert both ways" {
+  var names = Set.of([Text("degC"), Text("degF")])
+  for (unit, _, other) in definitions { names.extend([Text(unit), Text(other)]) }
+  for source in names {
+    for target in names {
+      if built_in(source)?.dimension != built_in(target)?.dimension { continue }
+      expect converted(converted(777.0, source, target), target, source).is_near(777.0, 1e-12)
+    }
+  }
+}
+
 test "a unit converts to itself without rounding" (value: F64) {
   expect converted(value, "psi", "psi").bits() == value.bits()
   expect converted(value, "degF", "degF").bits() == value.bits()

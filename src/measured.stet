@@ -26,10 +26,14 @@ pub trait Measured: Owned + Copy reads, builds {
     claim bad.size >= (old bad).size
     claim if bad.size == (old bad).size { @converts_to(result, at.scope()) }
     claim if at.is_still() { identical(result, self) }
+    claim if at.is_still() and not @has_stray(at.scope()) { bad.size == (old bad).size }
 
   // Whether `other` has a right answer for each of this value's numbers, and differs in nothing
   // else.
   internal spec converts_to(self, other: Self, scope: Scope) -> Bool
+
+  // Whether any of this value's numbers isn't inside its range.
+  internal spec has_stray(self, scope: Scope) -> Bool
 }
 
 // A type that holds no measurement, and is copied as it is.
@@ -63,9 +67,14 @@ pub spec fn is_conversion<T: Measured>(before: T, after: T, routes: Routes) -> B
   before.converts_to(after, scope.root(routes))
 }
 
+pub spec fn is_in_range<T: Measured>(value: T, routes: Routes) -> Bool {
+  not value.has_stray(scope.root(routes))
+}
+
 pub fn convert<T: Measured>(value: T, at: Spot) -> T fails Failure {
   claim if succeeds { value.converts_to(result, at.scope()) }
   claim if succeeds and at.is_still() { identical(result, value) }
+  claim if at.is_still() and not value.has_stray(at.scope()) { succeeds }
 
   var bad = List<BadValue>()
   converted = value.converted(at, edit bad)
@@ -79,6 +88,8 @@ every Untouched is Measured {
   fn converted(self, _at: Spot, edit _bad: List<BadValue>) -> Self { self }
 
   spec fn converts_to(self, other: Self, _scope: Scope) -> Bool { identical(self, other) }
+
+  spec fn has_stray(self, _scope: Scope) -> Bool { false }
 }
 
 every Numeric is Measured {
@@ -96,6 +107,10 @@ every Numeric is Measured {
 
   spec fn converts_to(self, other: Self, scope: Scope) -> Bool {
     promises.converts_to(self, other, scope.route, scope.range)
+  }
+
+  spec fn has_stray(self, scope: Scope) -> Bool {
+    not promises.is_inside(self, scope.route, scope.range)
   }
 }
 
@@ -115,6 +130,8 @@ Optional<T: Measured> is Measured {
       other is none
     }
   }
+
+  spec fn has_stray(self, scope: Scope) -> Bool { self is some(value) and value.has_stray(scope) }
 }
 
 List<T: Measured> is Measured {
@@ -133,6 +150,10 @@ List<T: Measured> is Measured {
   spec fn converts_to(self, other: List<T>, scope: Scope) -> Bool {
     @size == other.size and every i in 0..@size { self[i].converts_to(other[i], scope) }
   }
+
+  spec fn has_stray(self, scope: Scope) -> Bool {
+    any i in 0..@size { self[i].has_stray(scope) }
+  }
 }
 
 Array<T: Measured, n> is Measured {
@@ -149,6 +170,10 @@ Array<T: Measured, n> is Measured {
 
   spec fn converts_to(self, other: [T; n], scope: Scope) -> Bool {
     every i in 0..n { self[i].converts_to(other[i], scope) }
+  }
+
+  spec fn has_stray(self, scope: Scope) -> Bool {
+    any i in 0..n { self[i].has_stray(scope) }
   }
 }
 
@@ -183,6 +208,10 @@ Map<K: Untouched + Key + Shown, V: Measured> is Measured {
       other.get(key) is some(another) and value.converts_to(another, scope)
     }
   }
+
+  spec fn has_stray(self, scope: Scope) -> Bool {
+    any _, value in self { value.has_stray(scope) }
+  }
 }
 
 every tuple type is Measured {
@@ -207,6 +236,14 @@ every tuple type is Measured {
     }
 
     true
+  }
+
+  spec fn has_stray(self, scope: Scope) -> Bool {
+    for part<F> in Self {
+      if self[part].has_stray(scope) { return true }
+    }
+
+    false
   }
 }
 
@@ -241,6 +278,14 @@ every record of Measured is Measured {
     }
 
     true
+  }
+
+  spec fn has_stray(self, scope: Scope) -> Bool {
+    for part<F> in Self {
+      if self[part].has_stray(scope.field(part.note)) { return true }
+    }
+
+    false
   }
 }
 
@@ -288,6 +333,18 @@ every variant of Measured is Measured {
       }
     }
   }
+
+  spec fn has_stray(self, scope: Scope) -> Bool {
+    match self {
+      for case(values) => {
+        for part<F> in case {
+          if values[part].has_stray(scope.field(case.note)) { return true }
+        }
+
+        false
+      }
+    }
+  }
 }
 
 // A refined or distinct type, a Box or a Frozen.
@@ -314,6 +371,14 @@ every wrapper of Measured is Measured {
     }
 
     true
+  }
+
+  spec fn has_stray(self, scope: Scope) -> Bool {
+    for part<F> in Self {
+      if self[part].has_stray(scope) { return true }
+    }
+
+    false
   }
 }
 

@@ -90,6 +90,43 @@ test "converting into the same system changes no bit" (site: Site) {
     == measurements(site).map(value => value.bits())
 }
 
+data Gauge { depth: F64?, heats: List<F32>, marks: List<Int>, runs: u8 }
+
+Gauge is Measured {
+  depth as unit(:length, "in").between(12.0, 120.0)
+  heats as unit(:temperature, "degC").between(0.0, 100.0)
+  marks as unit(:length, "yd").at_least(0.0)
+  runs as count
+}
+
+// Each row has a system, and then the ranges of `depth` and `heats` in it.
+const own_systems = [
+  (as_declared, (12.0, 120.0), (0.0, 100.0)),
+  (si, (0.3048, 3.048), (273.15, 373.15)),
+  (us_customary, (1.0, 10.0), (32.0, 212.0)),
+  (si.using(:length, "mm").using(:temperature, "degR"), (304.8, 3048.0), (491.67, 671.67)),
+]
+
+// The number that's `step` 255ths of the way along a range.
+fn along(range: (F64, F64), step: u8) -> F64 { range.0 + (range.1 - range.0) * (F64(step) / 255.0) }
+
+test "a record that's in range is returned from its own system" (
+  depth: u8?,
+  heats: List<u8>,
+  marks: List<Size>,
+  runs: u8,
+) {
+  (system, depth_range, heat_range) = each(own_systems)
+  gauge = Gauge {
+    depth: depth.map(step => along(depth_range, step)),
+    heats: heats.map(step => F32(along(heat_range, step))),
+    marks: marks.map(mark => Int(mark)),
+    runs,
+  }
+
+  expect convert(gauge, system, system) == gauge
+}
+
 data Heat { values: List<F64> }
 Heat is Measured { values as unit(:temperature, "degC").between(-40.0, 100.0) }
 
