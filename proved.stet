@@ -5,10 +5,13 @@ part proofs/site
 
 import ./src/declaration { Unit }
 import ./src/measured
-import ./src/promises { converts_to }
+import ./src/promises { converts_to, is_outside }
 import ./src/ranges { Range }
 import ./src/routes { Route, Routes, no_unit, route_of }
-import ./units { Factor, Failure, Measured, System, as_declared, count, no_custom_units, unit }
+import ./src/scope { is_reported }
+import ./units {
+  BadValue, Factor, Failure, Measured, System, as_declared, count, no_custom_units, unit,
+}
 
 pub data Probe { label: Text, is_live: Bool, depth: F64?, readings: List<F64?> }
 
@@ -137,6 +140,34 @@ spec fn width_of(cover: Cover) -> F64? {
   if cover is :lid(_, width) { F64(width) } else { none }
 }
 
+// Whether `path` is that of a number that's outside its range. The paths are written out by hand.
+spec fn is_outside_at(site: Site, via: SiteRoutes, path: [u8]) -> Bool {
+  (path == "visits" and is_outside(site.visits, no_unit, visit_counts))
+    or (path == "gauge.1" and is_outside(site.gauge.1, via.kilopascal, pressures))
+    or (path == "cover.lid.width"
+      and width_of(site.cover) is some(width)
+      and is_outside(width, via.inch, lid_widths))
+    or (site.spare is some(probe) and is_probe_outside_at(probe, via, "spare", path))
+    or any i in 0..site.probes.size {
+      is_probe_outside_at(site.probes[i], via, "probes[" + "{i}" + "]", path)
+    }
+}
+
+spec fn is_probe_outside_at(probe: Probe, via: SiteRoutes, outer: [u8], path: [u8]) -> Bool {
+  (path == outer + ".depth" and probe.depth is some(depth) and is_outside(depth, via.mm, depths))
+    or any i in 0..probe.readings.size {
+      path == outer + ".readings[" + "{i}" + "]"
+        and probe.readings[i] is some(reading)
+        and is_outside(reading, via.celsius, temperatures)
+    }
+}
+
+spec fn are_reported(site: Site, via: SiteRoutes, bad: [BadValue]) -> Bool {
+  every path: Text {
+    if is_outside_at(site, via, path) { is_reported(path, bad) }
+  }
+}
+
 fn convert_numbers(
   site: Site,
   from: System,
@@ -148,8 +179,21 @@ fn convert_numbers(
   }
 
   claim if succeeds and identical(to, as_declared) { is_in_range(result) }
+  claim if fails and site_routes(from, to, lookup) is some(via) {
+    fails :bad_values(bad) and are_reported(site, via, bad)
+  }
 
-  converted = units.convert(site, from, to, lookup)
+  converted = units.convert(site, from, to, lookup) catch failure {
+    proof if routes.plan(measured.survey_of<Site>, from, to, lookup) returns planned {
+      has_site_routes(planned, from, to, lookup)
+      if site_routes(from, to, lookup) is some(via) and failure is :bad_values(bad) {
+        site_is_reported(site, planned, via, bad)
+      }
+    }
+
+    fail failure
+  }
+
   proof if routes.plan(measured.survey_of<Site>, from, to, lookup) returns planned {
     has_site_routes(planned, from, to, lookup)
     if site_routes(from, to, lookup) is some(via) {

@@ -8,6 +8,7 @@ import ./src/failure
 import ./src/measured
 import ./src/ranges
 import ./src/routes
+import ./src/scope
 import ./src/spot
 import ./src/systems
 
@@ -78,6 +79,12 @@ pub fn convert<T: Measured>(
 
   claim if routes.plan(measured.survey_of<T>, from, to, lookup) returns planned {
     if identical(from, to) and measured.is_in_range(record, planned) { succeeds }
+  }
+
+  claim if routes.plan(measured.survey_of<T>, from, to, lookup) returns planned {
+    if fails {
+      fails :bad_values(bad) and measured.is_range_report(record, scope.root(planned), bad)
+    }
   }
 
   planned = routes.plan(measured.survey_of<T>, from, to, lookup)

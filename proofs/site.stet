@@ -74,3 +74,42 @@ proof fn site_has_no_stray(site: Site, planned: Routes, via: SiteRoutes) {
 
   claim measured.is_in_range(site, planned)
 }
+
+proof fn site_is_reported(site: Site, planned: Routes, via: SiteRoutes, bad: [BadValue]) {
+  require measured.is_range_report(site, scope.root(planned), bad), agrees(planned, via)
+
+  claim are_reported(site, via, bad)
+
+  prove every path: Text {
+    if is_outside_at(site, via, path) { is_reported(path, bad) }
+  } by {
+    site_has_outside(site, planned, via, path)
+  }
+}
+
+proof fn site_has_outside(site: Site, planned: Routes, via: SiteRoutes, path: [u8]) {
+  spec top = scope.root(planned)
+
+  require agrees(planned, via)
+
+  claim if is_outside_at(site, via, path) { measured.has_outside(site, top, path) }
+
+  if site.spare is some(probe) {
+    probe_has_outside(probe, top.field("spare", none), via, path)
+  }
+
+  prove every i in 0..site.probes.size {
+    if is_probe_outside_at(site.probes[i], via, "probes[" + "{i}" + "]", path) {
+      measured.has_outside(site, top, path)
+    }
+  } by {
+    prove top.field("probes", none).item("{i}").path == "probes[" + "{i}" + "]"
+    probe_has_outside(site.probes[i], top.field("probes", none).item("{i}"), via, path)
+  }
+}
+
+proof fn probe_has_outside(probe: Probe, at: scope.Scope, via: SiteRoutes, path: [u8]) {
+  require agrees(at.routes, via), at.path.size > 0
+
+  claim if is_probe_outside_at(probe, via, at.path, path) { measured.has_outside(probe, at, path) }
+}

@@ -8,7 +8,7 @@ import ./failure { BadValue, Failure, ValueProblem }
 import ./numbers { Numeric }
 import ./promises
 import ./routes { Routes }
-import ./scope { Scope }
+import ./scope { Scope, Search, is_blamed, is_reported }
 import ./spot { Spot }
 import ./survey { Survey, field_path, value_path }
 
@@ -24,16 +24,29 @@ pub trait Measured: Owned + Copy reads, builds {
   // Carries on after a bad value, so that all of them are reported. The result is then of no use.
   internal converted(self, at: Spot, edit bad: List<BadValue>) -> Self uses nothing
     claim bad.size >= (old bad).size
+    claim every path: Text {
+      if is_reported(path, old bad) { is_reported(path, bad) }
+    }
+    claim every path: Text {
+      if @has_stray(at.scope(), :outside_at(path)) { is_reported(path, bad) }
+    }
+    claim every path: Text {
+      if is_blamed(path, bad) {
+        is_blamed(path, old bad) or @has_stray(at.scope(), :not_inside_at(path))
+      }
+    }
     claim if bad.size == (old bad).size { @converts_to(result, at.scope()) }
     claim if at.is_still() { identical(result, self) }
-    claim if at.is_still() and not @has_stray(at.scope()) { bad.size == (old bad).size }
+    claim if at.is_still() and not @has_stray(at.scope(), :not_inside) {
+      bad.size == (old bad).size
+    }
 
   // Whether `other` has a right answer for each of this value's numbers, and differs in nothing
   // else.
   internal spec converts_to(self, other: Self, scope: Scope) -> Bool
 
   // Whether any of this value's numbers isn't inside its range.
-  internal spec has_stray(self, scope: Scope) -> Bool
+  internal spec has_stray(self, scope: Scope, search: Search) -> Bool
 }
 
 // A type that holds no measurement, and is copied as it is.
@@ -68,13 +81,28 @@ pub spec fn is_conversion<T: Measured>(before: T, after: T, routes: Routes) -> B
 }
 
 pub spec fn is_in_range<T: Measured>(value: T, routes: Routes) -> Bool {
-  not value.has_stray(scope.root(routes))
+  not value.has_stray(scope.root(routes), :not_inside)
+}
+
+pub spec fn has_outside<T: Measured>(value: T, scope: Scope, path: [u8]) -> Bool {
+  value.has_stray(scope, :outside_at(path))
+}
+
+// Whether `bad` has the path of each number that's outside its range, and blames none that's
+// inside.
+pub spec fn is_range_report<T: Measured>(value: T, scope: Scope, bad: [BadValue]) -> Bool {
+  every path: Text {
+    (if has_outside(value, scope, path) { is_reported(path, bad) } else { true })
+      and (if is_blamed(path, bad) { value.has_stray(scope, :not_inside_at(path)) } else { true })
+  }
 }
 
 pub fn convert<T: Measured>(value: T, at: Spot) -> T fails Failure {
   claim if succeeds { value.converts_to(result, at.scope()) }
   claim if succeeds and at.is_still() { identical(result, value) }
-  claim if at.is_still() and not value.has_stray(at.scope()) { succeeds }
+  claim if at.is_still() and not value.has_stray(at.scope(), :not_inside) { succeeds }
+  claim if fails { fails :bad_values(_) }
+  claim if fails :bad_values(bad) { is_range_report(value, at.scope(), bad) }
 
   var bad = List<BadValue>()
   converted = value.converted(at, edit bad)
@@ -89,7 +117,7 @@ every Untouched is Measured {
 
   spec fn converts_to(self, other: Self, _scope: Scope) -> Bool { identical(self, other) }
 
-  spec fn has_stray(self, _scope: Scope) -> Bool { false }
+  spec fn has_stray(self, _scope: Scope, _search: Search) -> Bool { false }
 }
 
 every Numeric is Measured {
@@ -109,9 +137,7 @@ every Numeric is Measured {
     promises.converts_to(self, other, scope.route, scope.range)
   }
 
-  spec fn has_stray(self, scope: Scope) -> Bool {
-    not promises.is_inside(self, scope.route, scope.range)
-  }
+  spec fn has_stray(self, scope: Scope, search: Search) -> Bool { scope.finds(self, search) }
 }
 
 Optional<T: Measured> is Measured {
@@ -131,7 +157,9 @@ Optional<T: Measured> is Measured {
     }
   }
 
-  spec fn has_stray(self, scope: Scope) -> Bool { self is some(value) and value.has_stray(scope) }
+  spec fn has_stray(self, scope: Scope, search: Search) -> Bool {
+    self is some(value) and value.has_stray(scope, search)
+  }
 }
 
 List<T: Measured> is Measured {
@@ -148,11 +176,11 @@ List<T: Measured> is Measured {
   }
 
   spec fn converts_to(self, other: List<T>, scope: Scope) -> Bool {
-    @size == other.size and every i in 0..@size { self[i].converts_to(other[i], scope) }
+    @size == other.size and every i in 0..@size { self[i].converts_to(other[i], scope.item("{i}")) }
   }
 
-  spec fn has_stray(self, scope: Scope) -> Bool {
-    any i in 0..@size { self[i].has_stray(scope) }
+  spec fn has_stray(self, scope: Scope, search: Search) -> Bool {
+    any i in 0..@size { self[i].has_stray(scope.item("{i}"), search) }
   }
 }
 
@@ -169,11 +197,11 @@ Array<T: Measured, n> is Measured {
   }
 
   spec fn converts_to(self, other: [T; n], scope: Scope) -> Bool {
-    every i in 0..n { self[i].converts_to(other[i], scope) }
+    every i in 0..n { self[i].converts_to(other[i], scope.item("{i}")) }
   }
 
-  spec fn has_stray(self, scope: Scope) -> Bool {
-    any i in 0..n { self[i].has_stray(scope) }
+  spec fn has_stray(self, scope: Scope, search: Search) -> Bool {
+    any i in 0..n { self[i].has_stray(scope.item("{i}"), search) }
   }
 }
 
@@ -193,11 +221,12 @@ Map<K: Untouched + Key + Shown, V: Measured> is Measured {
       invariant if bad.size == (old bad).size {
         every done, before in self {
           _rest.has(done)
-            or (entries.get(done) is some(after) and before.converts_to(after, at.scope()))
+            or (entries.get(done) is some(after)
+              and before.converts_to(after, at.scope().item(label_of(done))))
         }
       }
 
-      entries[key] = value.converted(at.key("{key}"), edit bad)
+      entries[key] = value.converted(at.key(label_of(key)), edit bad)
     }
 
     entries
@@ -205,14 +234,16 @@ Map<K: Untouched + Key + Shown, V: Measured> is Measured {
 
   spec fn converts_to(self, other: Map<K, V>, scope: Scope) -> Bool {
     @size == other.size and every key, value in self {
-      other.get(key) is some(another) and value.converts_to(another, scope)
+      other.get(key) is some(another) and value.converts_to(another, scope.item(label_of(key)))
     }
   }
 
-  spec fn has_stray(self, scope: Scope) -> Bool {
-    any _, value in self { value.has_stray(scope) }
+  spec fn has_stray(self, scope: Scope, search: Search) -> Bool {
+    any key, value in self { value.has_stray(scope.item(label_of(key)), search) }
   }
 }
+
+fn label_of<K: Shown>(key: K) -> Text { "{key}" }
 
 every tuple type is Measured {
   fn survey(path: Str, declaration: Declaration?, edit found: Survey) -> Bool {
@@ -232,15 +263,15 @@ every tuple type is Measured {
 
   spec fn converts_to(self, other: Self, scope: Scope) -> Bool {
     for part<F> in Self {
-      if not self[part].converts_to(other[part], scope) { return false }
+      if not self[part].converts_to(other[part], scope.position(part.index)) { return false }
     }
 
     true
   }
 
-  spec fn has_stray(self, scope: Scope) -> Bool {
+  spec fn has_stray(self, scope: Scope, search: Search) -> Bool {
     for part<F> in Self {
-      if self[part].has_stray(scope) { return true }
+      if self[part].has_stray(scope.position(part.index), search) { return true }
     }
 
     false
@@ -274,15 +305,15 @@ every record of Measured is Measured {
 
   spec fn converts_to(self, other: Self, scope: Scope) -> Bool {
     for part<F> in Self {
-      if not self[part].converts_to(other[part], scope.field(part.note)) { return false }
+      if not self[part].converts_to(other[part], scope.field(part.name, part.note)) { return false }
     }
 
     true
   }
 
-  spec fn has_stray(self, scope: Scope) -> Bool {
+  spec fn has_stray(self, scope: Scope, search: Search) -> Bool {
     for part<F> in Self {
-      if self[part].has_stray(scope.field(part.note)) { return true }
+      if self[part].has_stray(scope.field(part.name, part.note), search) { return true }
     }
 
     false
@@ -326,7 +357,12 @@ every variant of Measured is Measured {
       for case(values) => {
         case(others) = other else return false
         for part<F> in case {
-          if not values[part].converts_to(others[part], scope.field(case.note)) { return false }
+          if not values[part].converts_to(
+            others[part],
+            scope.field(case.name, case.note).value(part.name, part.index, case.size),
+          ) {
+            return false
+          }
         }
 
         true
@@ -334,11 +370,16 @@ every variant of Measured is Measured {
     }
   }
 
-  spec fn has_stray(self, scope: Scope) -> Bool {
+  spec fn has_stray(self, scope: Scope, search: Search) -> Bool {
     match self {
       for case(values) => {
         for part<F> in case {
-          if values[part].has_stray(scope.field(case.note)) { return true }
+          if values[part].has_stray(
+            scope.field(case.name, case.note).value(part.name, part.index, case.size),
+            search,
+          ) {
+            return true
+          }
         }
 
         false
@@ -373,9 +414,9 @@ every wrapper of Measured is Measured {
     true
   }
 
-  spec fn has_stray(self, scope: Scope) -> Bool {
+  spec fn has_stray(self, scope: Scope, search: Search) -> Bool {
     for part<F> in Self {
-      if self[part].has_stray(scope) { return true }
+      if self[part].has_stray(scope, search) { return true }
     }
 
     false

@@ -2,16 +2,64 @@
 // which does the same job for the walk.
 
 import ./declaration { Declaration }
+import ./failure { BadValue }
+import ./numbers { Numeric }
+import ./promises
 import ./ranges { Range }
 import ./routes { Route, Routes, no_unit }
 
 // The route and the range are those of the nearest field around this place.
-pub spec data Scope { routes: Routes, route: Route, range: Range }
+pub spec data Scope { routes: Routes, route: Route, range: Range, path: [u8] }
 
-pub spec fn root(routes: Routes) -> Scope { Scope { routes, route: no_unit, range: Range {} } }
+pub spec fn root(routes: Routes) -> Scope {
+  Scope { routes, route: no_unit, range: Range {}, path: [] }
+}
 
-pub spec fn Scope.field(self, declaration: Declaration?) -> Scope {
-  declared = declaration else return root(@routes)
+pub spec fn Scope.field(self, name: Str, declaration: Declaration?) -> Scope {
+  bare = Scope { ..root(@routes), path: dotted(@path, name) }
+  declared = declaration else return bare
   route = if declared.unit is some(unit) { @routes.get(unit.name) else no_unit } else { no_unit }
-  Scope { routes: @routes, route, range: declared.range }
+  Scope { ..bare, route, range: declared.range }
+}
+
+pub spec fn Scope.position(self, index: Int) -> Scope {
+  Scope { ..self, path: dotted(@path, "{index}") }
+}
+
+pub spec fn Scope.item(self, label: [u8]) -> Scope {
+  Scope { ..self, path: bracketed(@path, label) }
+}
+
+// One of a case's values.
+pub spec fn Scope.value(self, name: Str, index: Int, size: Int) -> Scope {
+  if size == 1 { return self }
+  if name.size == 0 { @position(index) } else { Scope { ..self, path: dotted(@path, name) } }
+}
+
+pub spec fn dotted(path: [u8], name: [u8]) -> [u8] {
+  if path.size == 0 { name } else { path + "." + name }
+}
+
+pub spec fn bracketed(path: [u8], label: [u8]) -> [u8] { path + "[" + label + "]" }
+
+// Which numbers a claim is looking for.
+pub spec type Search = not_inside | not_inside_at([u8]) | outside_at([u8])
+
+pub spec fn Scope.finds<N: Numeric>(self, number: N, search: Search) -> Bool {
+  match search {
+    :not_inside => not promises.is_inside(number, @route, @range)
+    :not_inside_at(path) => path == @path and not promises.is_inside(number, @route, @range)
+    :outside_at(path) => path == @path and promises.is_outside(number, @route, @range)
+  }
+}
+
+pub spec fn is_reported(path: [u8], bad: [BadValue]) -> Bool {
+  any value in bad { value.path.bytes == path }
+}
+
+// Whether this path is reported as out of range.
+pub spec fn is_blamed(path: [u8], bad: [BadValue]) -> Bool {
+  any value in bad {
+    value.path.bytes == path and value.problem is :out_of_range(_, _, _)
+  }
 }

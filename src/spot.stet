@@ -4,7 +4,7 @@ import ./declaration { Declaration }
 import ./failure { BadValue, ValueProblem }
 import ./ranges { Range }
 import ./routes { Route, Routes, change_nothing, no_unit }
-import ./scope { Scope }
+import ./scope { Scope, bracketed, dotted }
 import ./survey { add_field }
 
 // A spot only borrows its parent, so no path is written out unless a value has to be reported.
@@ -23,7 +23,20 @@ pub spec fn Spot.is_still(self) -> Bool {
   @route.for_values is :unchanged and change_nothing(@routes)
 }
 
-pub spec fn Spot.scope(self) -> Scope { Scope { routes: @routes, route: @route, range: @range } }
+pub spec fn Spot.scope(self) -> Scope {
+  Scope { routes: @routes, route: @route, range: @range, path: @written() }
+}
+
+spec fn Spot.written(self) -> [u8] {
+  outer = if @parent is some(parent) { parent.written() } else { [] }
+  match @step {
+    :root => outer
+    :field(name) => dotted(outer, name)
+    :position(index) => dotted(outer, "{index}")
+    :item(index) => bracketed(outer, "{index}")
+    :key(key) => bracketed(outer, key)
+  }
+}
 
 pub fn root(routes: Routes) -> Spot {
   Spot { routes, route: no_unit, range: Range {}, parent: none, step: :root }
@@ -67,6 +80,8 @@ pub fn Spot.report(self, take problem: ValueProblem) -> BadValue {
 }
 
 fn Spot.path(self) -> Text {
+  claim result.bytes == @written()
+
   var path = if @parent is some(parent) { parent.path() } else { "" }
   match @step {
     :root => {}
