@@ -67,24 +67,28 @@ pub fn convert<T: Measured>(
   to: System,
   lookup: readonly fn(Str) -> Factor? = no_custom_units,
 ) -> T fails Failure {
-  spec undeclared = measured.survey_of<T>.undeclared
+  spec survey = measured.survey_of<T>
+  spec undeclared = survey.undeclared
 
   claim (fails :missing_units(_)) == (undeclared.size > 0)
   claim if fails :missing_units(paths) { paths == undeclared and measured.convert never called }
   claim if succeeds and identical(from, to) { identical(result, record) }
-  claim if succeeds {
-    routes.plan(measured.survey_of<T>, from, to, lookup) returns planned
-      and measured.is_conversion(record, result, planned)
-  }
+  claim if succeeds { routes.plan(survey, from, to, lookup) returns _ }
 
-  claim if routes.plan(measured.survey_of<T>, from, to, lookup) returns planned {
-    if identical(from, to) and measured.is_in_range(record, planned) { succeeds }
-  }
-
-  claim if routes.plan(measured.survey_of<T>, from, to, lookup) returns planned {
-    if fails {
+  // Each number is converted by its own field's unit and range, or else is reported with its path.
+  claim if routes.plan(survey, from, to, lookup) returns planned
+      and not measured.is_wide(record, scope.root(planned)) {
+    if succeeds {
+      measured.is_conversion(record, result, scope.root(planned))
+    } else {
       fails :bad_values(bad) and measured.is_range_report(record, scope.root(planned), bad)
     }
+  }
+
+  // A record that's in range is never refused by its own system.
+  claim if routes.plan(survey, from, to, lookup) returns planned
+      and not measured.is_wide(record, scope.root(planned)) {
+    if identical(from, to) and measured.is_in_range(record, scope.root(planned)) { succeeds }
   }
 
   planned = routes.plan(measured.survey_of<T>, from, to, lookup)

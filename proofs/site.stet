@@ -23,18 +23,22 @@ proof fn has_site_routes(
 }
 
 proof fn site_is_converted(a: Site, b: Site, planned: Routes, via: SiteRoutes) {
-  require measured.is_conversion(a, b, planned), agrees(planned, via)
+  require measured.is_conversion(a, b, scope.root(planned)), agrees(planned, via)
 
   claim is_converted(a, b, via)
 
-  if a.spare is some(x) and b.spare is some(y) { probe_is_converted(x, y, planned, via) }
+  top = scope.root(planned)
+  if a.spare is some(x) and b.spare is some(y) {
+    probe_is_converted(x, y, top.field("spare", none), via)
+  }
+
   prove every i in 0..a.probes.size { is_probe_converted(a.probes[i], b.probes[i], via) } by {
-    probe_is_converted(a.probes[i], b.probes[i], planned, via)
+    probe_is_converted(a.probes[i], b.probes[i], top.field("probes", none).item("{i}"), via)
   }
 }
 
-proof fn probe_is_converted(a: Probe, b: Probe, planned: Routes, via: SiteRoutes) {
-  require measured.is_conversion(a, b, planned), agrees(planned, via)
+proof fn probe_is_converted(a: Probe, b: Probe, at: scope.Scope, via: SiteRoutes) {
+  require measured.is_conversion(a, b, at), agrees(at.routes, via)
 
   claim is_probe_converted(a, b, via)
 }
@@ -72,7 +76,23 @@ proof fn probe_ends_in_range(a: Probe, b: Probe, via: SiteRoutes) {
 proof fn site_has_no_stray(site: Site, planned: Routes, via: SiteRoutes) {
   require is_in_range(site), agrees(planned, via), keeps_ranges(via), routes.change_nothing(planned)
 
-  claim measured.is_in_range(site, planned)
+  claim measured.is_in_range(site, scope.root(planned))
+
+  // These steps aren't needed, but without them the search is long.
+  top = scope.root(planned)
+  if site.spare is some(probe) { probe_has_no_stray(probe, top.field("spare", none), via) }
+  prove every i in 0..site.probes.size {
+    measured.is_in_range(site.probes[i], top.field("probes", none).item("{i}"))
+  } by {
+    probe_has_no_stray(site.probes[i], top.field("probes", none).item("{i}"), via)
+  }
+}
+
+proof fn probe_has_no_stray(probe: Probe, at: scope.Scope, via: SiteRoutes) {
+  require is_probe_in_range(probe), agrees(at.routes, via), keeps_ranges(via)
+  require routes.change_nothing(at.routes)
+
+  claim measured.is_in_range(probe, at)
 }
 
 proof fn site_is_reported(site: Site, planned: Routes, via: SiteRoutes, bad: [BadValue]) {

@@ -7,7 +7,6 @@ import ./declaration { Declaration }
 import ./failure { BadValue, Failure, ValueProblem }
 import ./numbers { Numeric }
 import ./promises
-import ./routes { Routes }
 import ./scope { Scope, Search, is_blamed, is_reported }
 import ./spot { Spot }
 import ./survey { Survey, field_path, value_path }
@@ -22,31 +21,26 @@ pub trait Measured: Owned + Copy reads, builds {
   internal survey(path: Str, declaration: Declaration?, edit found: Survey) -> Bool uses nothing
 
   // Carries on after a bad value, so that all of them are reported. The result is then of no use.
+  // Each user's build proves these claims again for their own types, so they have to stay cheap.
   internal converted(self, at: Spot, edit bad: List<BadValue>) -> Self uses nothing
     claim bad.size >= (old bad).size
-    claim every path: Text {
-      if is_reported(path, old bad) { is_reported(path, bad) }
-    }
-    claim every path: Text {
-      if @has_stray(at.scope(), :outside_at(path)) { is_reported(path, bad) }
-    }
-    claim every path: Text {
-      if is_blamed(path, bad) {
-        is_blamed(path, old bad) or @has_stray(at.scope(), :not_inside_at(path))
-      }
-    }
-    claim if bad.size == (old bad).size { @converts_to(result, at.scope()) }
+    claim if bad.size == (old bad).size { @has_shape_of(result) }
     claim if at.is_still() { identical(result, self) }
-    claim if at.is_still() and not @has_stray(at.scope(), :not_inside) {
+    claim is_wide(self, at.scope()) or adds_reports(self, at.scope(), old bad, bad)
+    claim is_wide(self, at.scope()) or bad.size > (old bad).size or @converts_to(result, at.scope())
+    claim if not is_wide(self, at.scope()) and at.is_still() and is_in_range(self, at.scope()) {
       bad.size == (old bad).size
     }
+
+  // Whether two values differ in nothing but their numbers.
+  internal spec has_shape_of(self, other: Self) -> Bool
 
   // Whether `other` has a right answer for each of this value's numbers, and differs in nothing
   // else.
   internal spec converts_to(self, other: Self, scope: Scope) -> Bool
 
-  // Whether any of this value's numbers isn't inside its range.
-  internal spec has_stray(self, scope: Scope, search: Search) -> Bool
+  // Whether the search finds what it's looking for anywhere in this value.
+  internal spec contains(self, scope: Scope, search: Search) -> Bool
 }
 
 // A type that holds no measurement, and is copied as it is.
@@ -76,33 +70,62 @@ fn make_survey<T: Measured>() -> Survey {
   found
 }
 
-pub spec fn is_conversion<T: Measured>(before: T, after: T, routes: Routes) -> Bool {
-  before.converts_to(after, scope.root(routes))
+// The claims about a value's numbers leave out one that holds a record of more than this many
+// fields. Somewhere past 100 the prover would give up, and that would stop the user's release.
+const max_fields = 16
+
+pub spec fn is_wide<T: Measured>(value: T, scope: Scope) -> Bool {
+  value.contains(scope, :wide_record)
 }
 
-pub spec fn is_in_range<T: Measured>(value: T, routes: Routes) -> Bool {
-  not value.has_stray(scope.root(routes), :not_inside)
+pub spec fn is_conversion<T: Measured>(before: T, after: T, scope: Scope) -> Bool {
+  before.converts_to(after, scope)
+}
+
+pub spec fn is_in_range<T: Measured>(value: T, scope: Scope) -> Bool {
+  not value.contains(scope, :not_inside)
 }
 
 pub spec fn has_outside<T: Measured>(value: T, scope: Scope, path: [u8]) -> Bool {
-  value.has_stray(scope, :outside_at(path))
+  value.contains(scope, :outside_at(path))
 }
 
 // Whether `bad` has the path of each number that's outside its range, and blames none that's
 // inside.
 pub spec fn is_range_report<T: Measured>(value: T, scope: Scope, bad: [BadValue]) -> Bool {
-  every path: Text {
-    (if has_outside(value, scope, path) { is_reported(path, bad) } else { true })
-      and (if is_blamed(path, bad) { value.has_stray(scope, :not_inside_at(path)) } else { true })
-  }
+  adds_reports(value, scope, [], bad)
+}
+
+spec fn adds_reports<T: Measured>(
+  value: T,
+  scope: Scope,
+  before: [BadValue],
+  after: [BadValue],
+) -> Bool {
+  opaque
+
+  (every path: Text {
+    if is_reported(path, before) { is_reported(path, after) }
+  })
+    and (every path: Text {
+      if has_outside(value, scope, path) { is_reported(path, after) }
+    })
+    and every path: Text {
+      if is_blamed(path, after) {
+        is_blamed(path, before) or value.contains(scope, :not_inside_at(path))
+      }
+    }
 }
 
 pub fn convert<T: Measured>(value: T, at: Spot) -> T fails Failure {
-  claim if succeeds { value.converts_to(result, at.scope()) }
+  spec is_covered = not is_wide(value, at.scope())
+
+  claim if succeeds { value.has_shape_of(result) }
   claim if succeeds and at.is_still() { identical(result, value) }
-  claim if at.is_still() and not value.has_stray(at.scope(), :not_inside) { succeeds }
   claim if fails { fails :bad_values(_) }
-  claim if fails :bad_values(bad) { is_range_report(value, at.scope(), bad) }
+  claim if is_covered and succeeds { is_conversion(value, result, at.scope()) }
+  claim if is_covered and fails :bad_values(bad) { is_range_report(value, at.scope(), bad) }
+  claim if is_covered and at.is_still() and is_in_range(value, at.scope()) { succeeds }
 
   var bad = List<BadValue>()
   converted = value.converted(at, edit bad)
@@ -115,9 +138,11 @@ every Untouched is Measured {
 
   fn converted(self, _at: Spot, edit _bad: List<BadValue>) -> Self { self }
 
+  spec fn has_shape_of(self, other: Self) -> Bool { identical(self, other) }
+
   spec fn converts_to(self, other: Self, _scope: Scope) -> Bool { identical(self, other) }
 
-  spec fn has_stray(self, _scope: Scope, _search: Search) -> Bool { false }
+  spec fn contains(self, _scope: Scope, _search: Search) -> Bool { false }
 }
 
 every Numeric is Measured {
@@ -133,11 +158,13 @@ every Numeric is Measured {
     }
   }
 
+  spec fn has_shape_of(self, _other: Self) -> Bool { true }
+
   spec fn converts_to(self, other: Self, scope: Scope) -> Bool {
     promises.converts_to(self, other, scope.route, scope.range)
   }
 
-  spec fn has_stray(self, scope: Scope, search: Search) -> Bool { scope.finds(self, search) }
+  spec fn contains(self, scope: Scope, search: Search) -> Bool { scope.finds(self, search) }
 }
 
 Optional<T: Measured> is Measured {
@@ -149,6 +176,14 @@ Optional<T: Measured> is Measured {
     if self is some(value) { some(value.converted(at, edit bad)) } else { none }
   }
 
+  spec fn has_shape_of(self, other: T?) -> Bool {
+    if self is some(value) {
+      other is some(another) and value.has_shape_of(another)
+    } else {
+      other is none
+    }
+  }
+
   spec fn converts_to(self, other: T?, scope: Scope) -> Bool {
     if self is some(value) {
       other is some(another) and value.converts_to(another, scope)
@@ -157,8 +192,8 @@ Optional<T: Measured> is Measured {
     }
   }
 
-  spec fn has_stray(self, scope: Scope, search: Search) -> Bool {
-    self is some(value) and value.has_stray(scope, search)
+  spec fn contains(self, scope: Scope, search: Search) -> Bool {
+    self is some(value) and value.contains(scope, search)
   }
 }
 
@@ -175,12 +210,16 @@ List<T: Measured> is Measured {
     items
   }
 
+  spec fn has_shape_of(self, other: List<T>) -> Bool {
+    @size == other.size and every i in 0..@size { self[i].has_shape_of(other[i]) }
+  }
+
   spec fn converts_to(self, other: List<T>, scope: Scope) -> Bool {
     @size == other.size and every i in 0..@size { self[i].converts_to(other[i], scope.item("{i}")) }
   }
 
-  spec fn has_stray(self, scope: Scope, search: Search) -> Bool {
-    any i in 0..@size { self[i].has_stray(scope.item("{i}"), search) }
+  spec fn contains(self, scope: Scope, search: Search) -> Bool {
+    any i in 0..@size { self[i].contains(scope.item("{i}"), search) }
   }
 }
 
@@ -196,12 +235,16 @@ Array<T: Measured, n> is Measured {
     items
   }
 
+  spec fn has_shape_of(self, other: [T; n]) -> Bool {
+    every i in 0..n { self[i].has_shape_of(other[i]) }
+  }
+
   spec fn converts_to(self, other: [T; n], scope: Scope) -> Bool {
     every i in 0..n { self[i].converts_to(other[i], scope.item("{i}")) }
   }
 
-  spec fn has_stray(self, scope: Scope, search: Search) -> Bool {
-    any i in 0..n { self[i].has_stray(scope.item("{i}"), search) }
+  spec fn contains(self, scope: Scope, search: Search) -> Bool {
+    any i in 0..n { self[i].contains(scope.item("{i}"), search) }
   }
 }
 
@@ -220,9 +263,33 @@ Map<K: Untouched + Key + Shown, V: Measured> is Measured {
       invariant every other, _ in self { entries.has(other) }
       invariant if bad.size == (old bad).size {
         every done, before in self {
+          _rest.has(done) or (entries.get(done) is some(after) and before.has_shape_of(after))
+        }
+      }
+
+      invariant if not is_wide(self, at.scope()) and bad.size == (old bad).size {
+        every done, before in self {
           _rest.has(done)
             or (entries.get(done) is some(after)
               and before.converts_to(after, at.scope().item(label_of(done))))
+        }
+      }
+
+      invariant is_wide(self, at.scope()) or every path: Text {
+        if is_reported(path, old bad) { is_reported(path, bad) }
+      }
+
+      invariant is_wide(self, at.scope()) or every path: Text {
+        every done, before in self {
+          if not _rest.has(done) and has_outside(before, at.scope().item(label_of(done)), path) {
+            is_reported(path, bad)
+          }
+        }
+      }
+
+      invariant is_wide(self, at.scope()) or every path: Text {
+        if is_blamed(path, bad) {
+          is_blamed(path, old bad) or @contains(at.scope(), :not_inside_at(path))
         }
       }
 
@@ -232,14 +299,20 @@ Map<K: Untouched + Key + Shown, V: Measured> is Measured {
     entries
   }
 
+  spec fn has_shape_of(self, other: Map<K, V>) -> Bool {
+    every key, value in self {
+      other.get(key) is some(another) and value.has_shape_of(another)
+    }
+  }
+
   spec fn converts_to(self, other: Map<K, V>, scope: Scope) -> Bool {
     @size == other.size and every key, value in self {
       other.get(key) is some(another) and value.converts_to(another, scope.item(label_of(key)))
     }
   }
 
-  spec fn has_stray(self, scope: Scope, search: Search) -> Bool {
-    any key, value in self { value.has_stray(scope.item(label_of(key)), search) }
+  spec fn contains(self, scope: Scope, search: Search) -> Bool {
+    any key, value in self { value.contains(scope.item(label_of(key)), search) }
   }
 }
 
@@ -261,6 +334,14 @@ every tuple type is Measured {
     }
   }
 
+  spec fn has_shape_of(self, other: Self) -> Bool {
+    for part<F> in Self {
+      if not self[part].has_shape_of(other[part]) { return false }
+    }
+
+    true
+  }
+
   spec fn converts_to(self, other: Self, scope: Scope) -> Bool {
     for part<F> in Self {
       if not self[part].converts_to(other[part], scope.position(part.index)) { return false }
@@ -269,9 +350,9 @@ every tuple type is Measured {
     true
   }
 
-  spec fn has_stray(self, scope: Scope, search: Search) -> Bool {
+  spec fn contains(self, scope: Scope, search: Search) -> Bool {
     for part<F> in Self {
-      if self[part].has_stray(scope.position(part.index), search) { return true }
+      if self[part].contains(scope.position(part.index), search) { return true }
     }
 
     false
@@ -303,6 +384,14 @@ every record of Measured is Measured {
     }
   }
 
+  spec fn has_shape_of(self, other: Self) -> Bool {
+    for part<F> in Self {
+      if not self[part].has_shape_of(other[part]) { return false }
+    }
+
+    true
+  }
+
   spec fn converts_to(self, other: Self, scope: Scope) -> Bool {
     for part<F> in Self {
       if not self[part].converts_to(other[part], scope.field(part.name, part.note)) { return false }
@@ -311,9 +400,10 @@ every record of Measured is Measured {
     true
   }
 
-  spec fn has_stray(self, scope: Scope, search: Search) -> Bool {
+  spec fn contains(self, scope: Scope, search: Search) -> Bool {
+    if search is :wide_record and Self.facts.size > max_fields { return true }
     for part<F> in Self {
-      if self[part].has_stray(scope.field(part.name, part.note), search) { return true }
+      if self[part].contains(scope.field(part.name, part.note), search) { return true }
     }
 
     false
@@ -352,6 +442,19 @@ every variant of Measured is Measured {
     }
   }
 
+  spec fn has_shape_of(self, other: Self) -> Bool {
+    match self {
+      for case(values) => {
+        case(others) = other else return false
+        for part<F> in case {
+          if not values[part].has_shape_of(others[part]) { return false }
+        }
+
+        true
+      }
+    }
+  }
+
   spec fn converts_to(self, other: Self, scope: Scope) -> Bool {
     match self {
       for case(values) => {
@@ -370,11 +473,11 @@ every variant of Measured is Measured {
     }
   }
 
-  spec fn has_stray(self, scope: Scope, search: Search) -> Bool {
+  spec fn contains(self, scope: Scope, search: Search) -> Bool {
     match self {
       for case(values) => {
         for part<F> in case {
-          if values[part].has_stray(
+          if values[part].contains(
             scope.field(case.name, case.note).value(part.name, part.index, case.size),
             search,
           ) {
@@ -406,6 +509,14 @@ every wrapper of Measured is Measured {
     }
   }
 
+  spec fn has_shape_of(self, other: Self) -> Bool {
+    for part<F> in Self {
+      if not self[part].has_shape_of(other[part]) { return false }
+    }
+
+    true
+  }
+
   spec fn converts_to(self, other: Self, scope: Scope) -> Bool {
     for part<F> in Self {
       if not self[part].converts_to(other[part], scope) { return false }
@@ -414,9 +525,9 @@ every wrapper of Measured is Measured {
     true
   }
 
-  spec fn has_stray(self, scope: Scope, search: Search) -> Bool {
+  spec fn contains(self, scope: Scope, search: Search) -> Bool {
     for part<F> in Self {
-      if self[part].has_stray(scope, search) { return true }
+      if self[part].contains(scope, search) { return true }
     }
 
     false

@@ -16,6 +16,8 @@ pub spec fn root(routes: Routes) -> Scope {
 }
 
 pub spec fn Scope.field(self, name: Str, declaration: Declaration?) -> Scope {
+  opaque
+
   bare = Scope { ..root(@routes), path: dotted(@path, name) }
   declared = declaration else return bare
   route = if declared.unit is some(unit) { @routes.get(unit.name) else no_unit } else { no_unit }
@@ -42,23 +44,32 @@ pub spec fn dotted(path: [u8], name: [u8]) -> [u8] {
 
 pub spec fn bracketed(path: [u8], label: [u8]) -> [u8] { path + "[" + label + "]" }
 
-// Which numbers a claim is looking for.
-pub spec type Search = not_inside | not_inside_at([u8]) | outside_at([u8])
+// What a claim is looking for in a value.
+pub spec type Search =
+  | not_inside           // A number that isn't inside its range.
+  | not_inside_at([u8])  // The same, with this path.
+  | outside_at([u8])     // A number with this path that's outside its range and the margin.
+  | wide_record          // A record with too many fields for the prover.
 
 pub spec fn Scope.finds<N: Numeric>(self, number: N, search: Search) -> Bool {
   match search {
     :not_inside => not promises.is_inside(number, @route, @range)
     :not_inside_at(path) => path == @path and not promises.is_inside(number, @route, @range)
     :outside_at(path) => path == @path and promises.is_outside(number, @route, @range)
+    :wide_record => false
   }
 }
 
 pub spec fn is_reported(path: [u8], bad: [BadValue]) -> Bool {
+  opaque
+
   any value in bad { value.path.bytes == path }
 }
 
 // Whether this path is reported as out of range.
 pub spec fn is_blamed(path: [u8], bad: [BadValue]) -> Bool {
+  opaque
+
   any value in bad {
     value.path.bytes == path and value.problem is :out_of_range(_, _, _)
   }

@@ -20,10 +20,14 @@ type Step = root | field(Str) | position(Int) | item(Int) | key(Str)
 
 // Whether every number at this spot, or inside it, stays in the unit that it's in.
 pub spec fn Spot.is_still(self) -> Bool {
+  opaque
+
   @route.for_values is :unchanged and change_nothing(@routes)
 }
 
 pub spec fn Spot.scope(self) -> Scope {
+  opaque
+
   Scope { routes: @routes, route: @route, range: @range, path: @written() }
 }
 
@@ -43,6 +47,9 @@ pub fn root(routes: Routes) -> Spot {
 }
 
 pub fn Spot.field(self, name: Str, declaration: Declaration?) -> Spot {
+  claim identical(result.scope(), @scope().field(name, declaration))
+  claim if @is_still() { result.is_still() }
+
   Spot {
     routes: @routes,
     route: route_for(@routes, declaration),

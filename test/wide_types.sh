@@ -1,0 +1,63 @@
+#!/bin/sh
+# A user's `stet prove` and `stet release` prove the claims of Measured again for each of their own
+# types. This checks that those proofs still go through for types far larger than proved.stet's.
+set -eu
+
+package=$PWD
+folder=$(mktemp -d)
+trap 'rm -rf "$folder"' EXIT
+cd "$folder"
+stet new user tool empty
+cd user
+stet add "$package" lab/units
+rm -f src/*.tests
+
+# Prints $2 once for each number up to $1, with that number in place of N.
+numbered() {
+  for n in $(seq "$1"); do echo "$2" | sed "s/N/$n/g"; done
+}
+
+# Prints a record called $1, which has $2 groups of eight fields.
+record() {
+  echo "data $1 {"
+  numbered "$2" '  aN: Text, bN: F64, cN: List<F32?>, dN: Int, eN: Map<Text, Positive>,'
+  numbered "$2" '  fN: (Bool, Hundredths), gN: [u16; 3], hN: Shape?,'
+  echo "} where b1 <= b2"
+  echo "$1 is Measured {"
+  numbered "$2" '  bN as unit(:length, "m").between(0.0, N.0), cN as unit(:temperature, "degC")'
+  numbered "$2" '  dN as count, eN as unit(:mass, "g"), fN as unit(:length, "ft"), gN as count'
+  echo "}"
+}
+
+cat > src/main.stet <<END
+import lab/units { Measured, count, unit }
+
+type Positive = F64 where it > 0.0
+type Hundredths = Decimal(2)
+
+type Shape =
+  | group(List<Shape>)
+$(numbered 30 '  | caseN(label: Text, width: F64, height: F32?)')
+
+Shape is Measured {
+$(numbered 30 '  caseN as unit(:length, "in").at_least(0.0)')
+}
+
+$(record Wide 30)
+
+// This is the widest that the claims about numbers cover, so it has the hardest proof.
+$(record Narrow 2)
+
+fn in_feet(wide: Wide) -> Wide fails units.Failure {
+  claim if succeeds { result.a1 == wide.a1 and result.c1.size == wide.c1.size }
+
+  units.convert(wide, units.as_declared, units.us_customary)
+}
+
+fn main() {
+  for wide in List<Wide>() { Console.print(in_feet(wide).a1) }
+  Console.print("{units.convert(List<Narrow>(), units.si, units.us_customary).size}")
+}
+END
+
+stet prove
