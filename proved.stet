@@ -72,6 +72,7 @@ spec fn is_probe_in_range(probe: Probe) -> Bool {
 
 pub fn convert_site(site: Site, from: System, to: System, factors: Map<Text, Factor>) -> Site
     fails Failure {
+  claim never (fails :missing_units(_))
   claim if succeeds { result.name == site.name and result.gauge.0 == site.gauge.0 }
   claim if succeeds { result.visits == site.visits }
   claim if succeeds and identical(from, to) { identical(result, site) }
@@ -261,4 +262,58 @@ pub fn convert_draft(draft: Draft, from: System, to: System) -> Draft fails Fail
   claim fails :missing_units(["height", "copies[]"])
 
   units.convert(draft, from, to)
+}
+
+// Batch reaches numbers through each kind of member. Some have units, and mustn't be listed.
+pub data Sample { label: Text, mass: F64, volume: F64?, trace: List<[F32?; 2]>, counts: List<u8> }
+
+Sample is Measured { mass as unit(:mass, "g"), counts as count }
+
+pub type Outline = point | circle(F64) | plate(label: Text, width: F64) | wedge(Bool, Hundredths)
+
+Outline is Measured { circle as unit(:length, "m") }
+
+pub data Batch {
+  is_done: Bool,
+  first: Sample,
+  spare: Sample?,
+  racks: List<[Sample; 2]>,
+  by_name: Map<Text, Box<Sample>>,
+  pair: (Probe, Outline),
+  site: Site,
+  size: Positive,
+  earlier: List<Batch>,
+}
+
+pub fn convert_batch(batch: Batch, from: System, to: System) -> Batch fails Failure {
+  claim fails :missing_units([
+    "first.volume", "first.trace[][]",
+    "spare.volume", "spare.trace[][]",
+    "racks[][].volume", "racks[][].trace[][]",
+    "by_name[].volume", "by_name[].trace[][]",
+    "pair.1.plate.width", "pair.1.wedge.1",
+    "size",
+  ])
+
+  units.convert(batch, from, to)
+}
+
+// Nothing is missing but one field, three records down, which a value needn't even have.
+pub data Valve { bore: F64, travel: F64? }
+pub data Line { length: F64, valves: List<Valve> }
+pub data Plant { sites: List<Site>, lines: [Line?; 2] }
+
+Valve is Measured { bore as unit(:length, "mm") }
+Line is Measured { length as unit(:length, "m") }
+
+pub fn convert_plant(plant: Plant, from: System, to: System) -> Plant fails Failure {
+  claim fails :missing_units(["lines[].valves[].travel"])
+
+  units.convert(plant, from, to)
+}
+
+pub fn check_plant() fails Failure {
+  claim fails :missing_units(["lines[].valves[].travel"])
+
+  units.check<Plant>()
 }

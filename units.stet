@@ -55,6 +55,11 @@ pub fn no_custom_units(_name: Str) -> Factor? { none }
 
 // Checks a type's declarations without converting anything.
 pub fn check<T: Measured>(lookup: readonly fn(Str) -> Factor? = no_custom_units) fails Failure {
+  spec undeclared = measured.survey_of<T>.undeclared
+
+  claim (fails :missing_units(_)) == (undeclared.size > 0)
+  claim if fails :missing_units(paths) { paths == undeclared }
+
   _ = routes.plan(measured.survey_of<T>, as_declared, as_declared, lookup)
 }
 
