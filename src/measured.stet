@@ -70,9 +70,9 @@ fn make_survey<T: Measured>() -> Survey {
   found
 }
 
-// The claims about a value's numbers leave out one that holds a record of more than this many
-// fields. Somewhere past 100 the prover would give up, and that would stop the user's release.
-const max_fields = 16
+// The claims about a value's numbers leave out one that holds a record, a tuple or a case with more
+// fields than this. At twice as many the prover can give up, which would stop the user's release.
+const max_fields = 8
 
 pub spec fn is_wide<T: Measured>(value: T, scope: Scope) -> Bool {
   value.contains(scope, :wide_record)
@@ -104,17 +104,45 @@ spec fn adds_reports<T: Measured>(
 ) -> Bool {
   opaque
 
-  (every path: Text {
-    if is_reported(path, before) { is_reported(path, after) }
-  })
-    and (every path: Text {
-      if has_outside(value, scope, path) { is_reported(path, after) }
-    })
-    and every path: Text {
-      if is_blamed(path, after) {
-        is_blamed(path, before) or value.contains(scope, :not_inside_at(path))
-      }
-    }
+  every path: Text {
+    is_kept_at(path, before, after)
+      and (is_reported(path, after) or not has_outside(value, scope, path))
+      and is_fair_at(path, value, scope, before, after)
+  }
+}
+
+// No earlier report is lost, and no new one blames a number that's inside its range.
+spec fn is_fair<T: Measured>(
+  value: T,
+  scope: Scope,
+  before: [BadValue],
+  after: [BadValue],
+) -> Bool {
+  every path: Text {
+    is_kept_at(path, before, after) and is_fair_at(path, value, scope, before, after)
+  }
+}
+
+spec fn is_kept_at(path: [u8], before: [BadValue], after: [BadValue]) -> Bool {
+  is_reported(path, after) or not is_reported(path, before)
+}
+
+spec fn is_fair_at<T: Measured>(
+  path: [u8],
+  value: T,
+  scope: Scope,
+  before: [BadValue],
+  after: [BadValue],
+) -> Bool {
+  is_blamed(path, before)
+    or value.contains(scope, :not_inside_at(path))
+    or not is_blamed(path, after)
+}
+
+spec fn reports_all<T: Measured>(value: T, scope: Scope, bad: [BadValue]) -> Bool {
+  every path: Text {
+    if has_outside(value, scope, path) { is_reported(path, bad) }
+  }
 }
 
 pub fn convert<T: Measured>(value: T, at: Spot) -> T fails Failure {
@@ -205,7 +233,14 @@ List<T: Measured> is Measured {
   fn converted(self, at: Spot, edit bad: List<BadValue>) -> List<T> {
     var items = List<T>()
     items.reserve(@size)
-    for index, item in self { items.push(item.converted(at.item(index), edit bad)) }
+    for index, item in self {
+      // The prover can guess these, but not for every user's type.
+      invariant is_wide(self, at.scope()) or is_fair(self, at.scope(), old bad, bad)
+      invariant is_wide(self, at.scope())
+        or every i in 0..index { reports_all(self[i], at.scope().item("{i}"), bad) }
+
+      items.push(item.converted(at.item(index), edit bad))
+    }
 
     items
   }
@@ -230,7 +265,14 @@ Array<T: Measured, n> is Measured {
 
   fn converted(self, at: Spot, edit bad: List<BadValue>) -> [T; n] {
     var items = copy self
-    for index, item in self { items[index] = item.converted(at.item(index), edit bad) }
+    for index, item in self {
+      // The prover can guess these, but not for every user's type.
+      invariant is_wide(self, at.scope()) or is_fair(self, at.scope(), old bad, bad)
+      invariant is_wide(self, at.scope())
+        or every i in 0..index { reports_all(self[i], at.scope().item("{i}"), bad) }
+
+      items[index] = item.converted(at.item(index), edit bad)
+    }
 
     items
   }
@@ -275,22 +317,9 @@ Map<K: Untouched + Key + Shown, V: Measured> is Measured {
         }
       }
 
-      invariant is_wide(self, at.scope()) or every path: Text {
-        if is_reported(path, old bad) { is_reported(path, bad) }
-      }
-
-      invariant is_wide(self, at.scope()) or every path: Text {
-        every done, before in self {
-          if not _rest.has(done) and has_outside(before, at.scope().item(label_of(done)), path) {
-            is_reported(path, bad)
-          }
-        }
-      }
-
-      invariant is_wide(self, at.scope()) or every path: Text {
-        if is_blamed(path, bad) {
-          is_blamed(path, old bad) or @contains(at.scope(), :not_inside_at(path))
-        }
+      invariant is_wide(self, at.scope()) or is_fair(self, at.scope(), old bad, bad)
+      invariant is_wide(self, at.scope()) or every done, before in self {
+        _rest.has(done) or reports_all(before, at.scope().item(label_of(done)), bad)
       }
 
       entries[key] = value.converted(at.key(label_of(key)), edit bad)
@@ -351,6 +380,7 @@ every tuple type is Measured {
   }
 
   spec fn contains(self, scope: Scope, search: Search) -> Bool {
+    if search is :wide_record and Self.facts.size > max_fields { return true }
     for part<F> in Self {
       if self[part].contains(scope.position(part.index), search) { return true }
     }
@@ -476,6 +506,7 @@ every variant of Measured is Measured {
   spec fn contains(self, scope: Scope, search: Search) -> Bool {
     match self {
       for case(values) => {
+        if search is :wide_record and case.size > max_fields { return true }
         for part<F> in case {
           if values[part].contains(
             scope.field(case.name, case.note).value(part.name, part.index, case.size),

@@ -34,6 +34,8 @@ pub spec fn Scope.item(self, label: [u8]) -> Scope {
 
 // One of a case's values.
 pub spec fn Scope.value(self, name: Str, index: Int, size: Int) -> Scope {
+  opaque
+
   if size == 1 { return self }
   if name.size == 0 { @position(index) } else { Scope { ..self, path: dotted(@path, name) } }
 }
@@ -49,7 +51,7 @@ pub spec type Search =
   | not_inside           // A number that isn't inside its range.
   | not_inside_at([u8])  // The same, with this path.
   | outside_at([u8])     // A number with this path that's outside its range and the margin.
-  | wide_record          // A record with too many fields for the prover.
+  | wide_record          // A record, a tuple or a case with too many fields for the prover.
 
 pub spec fn Scope.finds<N: Numeric>(self, number: N, search: Search) -> Bool {
   match search {

@@ -68,6 +68,9 @@ pub fn Spot.key(self, key: Str) -> Spot { @inner(:key(key)) }
 
 // One of a case's values.
 pub fn Spot.value(self, name: Str, index: Int, size: Int) -> Spot {
+  claim identical(result.scope(), @scope().value(name, index, size))
+  claim if @is_still() { result.is_still() }
+
   if size == 1 { self } else if name.is_empty() { @position(index) } else { @inner(:field(name)) }
 }
 

@@ -22,7 +22,7 @@ record() {
   echo "data $1 {"
   numbered "$2" '  aN: Text, bN: F64, cN: List<F32?>, dN: Int, eN: Map<Text, Positive>,'
   numbered "$2" '  fN: (Bool, Hundredths), gN: [u16; 3], hN: Shape?,'
-  echo "} where b1 <= b2"
+  echo "} where b1 <= F64(d1)"
   echo "$1 is Measured {"
   numbered "$2" '  bN as unit(:length, "m").between(0.0, N.0), cN as unit(:temperature, "degC")'
   numbered "$2" '  dN as count, eN as unit(:mass, "g"), fN as unit(:length, "ft"), gN as count'
@@ -46,7 +46,15 @@ $(numbered 30 '  caseN as unit(:length, "in").at_least(0.0)')
 $(record Wide 30)
 
 // This is the widest that the claims about numbers cover, so it has the hardest proof.
-$(record Narrow 2)
+$(record Narrow 1)
+
+type Tree =
+  | branches(Map<Text, Box<Tree>>)
+  | grid([[F32?; 30]; 400])
+  | long($(numbered 8 'F64,' | tr -d '\n'))
+  | longer($(numbered 40 'F64,' | tr -d '\n'))
+
+Tree is Measured { grid as unit(:length, "m").at_least(0.0), long as count, longer as count }
 
 fn in_feet(wide: Wide) -> Wide fails units.Failure {
   claim if succeeds { result.a1 == wide.a1 and result.c1.size == wide.c1.size }
@@ -56,7 +64,7 @@ fn in_feet(wide: Wide) -> Wide fails units.Failure {
 
 fn main() {
   for wide in List<Wide>() { Console.print(in_feet(wide).a1) }
-  Console.print("{units.convert(List<Narrow>(), units.si, units.us_customary).size}")
+  Console.print("{units.convert(List<(Narrow, Tree)>(), units.si, units.us_customary).size}")
 }
 END
 
