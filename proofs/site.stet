@@ -55,10 +55,17 @@ proof fn site_ends_in_range(a: Site, b: Site, via: SiteRoutes) {
 
   claim is_in_range(b)
 
+  visits_end_in_range(a.visits, b.visits)
   if a.spare is some(x) and b.spare is some(y) { probe_ends_in_range(x, y, via) }
   prove every i in 0..b.probes.size { is_probe_in_range(b.probes[i]) } by {
     probe_ends_in_range(a.probes[i], b.probes[i], via)
   }
+}
+
+proof fn visits_end_in_range(a: Int, b: Int) {
+  require converts_to(a, b, no_unit, visit_counts)
+
+  claim b >= 1
 }
 
 proof fn probe_ends_in_range(a: Probe, b: Probe, via: SiteRoutes) {

@@ -1,5 +1,6 @@
 // The arithmetic that takes one number from one unit to another.
 
+import hint
 import ./catalog { Factor }
 
 pub type Conversion = unchanged | linear(times: F64, plus: F64, over: F64)
@@ -25,13 +26,17 @@ pub fn between(source: Factor, target: Factor) -> Conversion? {
 
 fn is_usable(multiplier: F64) -> Bool { F64.smallest_normal() <= multiplier <= F64.max_value() }
 
-// Whether a value ends up so near zero that an F64 would drop some of its digits, or all of them.
-// A scale with an offset gets near zero by subtracting, which drops nothing.
-pub fn Conversion.underflows(self, value: F64) -> Bool {
-  self is :linear(_, plus, _)
-    and plus == 0.0
-    and value != 0.0
-    and @apply(value).abs() < F64.smallest_normal()
+pub fn is_normal(value: F64) -> Bool { is_usable(value.abs()) }
+
+// Whether a value overflows, or ends up so near zero that an F64 would drop some of its digits. A
+// scale with an offset gets near zero by subtracting, which drops nothing.
+pub fn Conversion.loses(self, value: F64) -> Bool {
+  // This is seldom called, and would make the code for each number too large to inline.
+  hint.no_inline()
+  :linear(_, plus, _) = self else return false
+  converted = @apply(value)
+  if not converted.is_finite() { return value.is_finite() }
+  plus == 0.0 and value != 0.0 and converted.abs() < F64.smallest_normal()
 }
 
 pub fn Conversion.apply(self, value: F64) -> F64 {

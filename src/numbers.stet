@@ -1,5 +1,6 @@
 // Converts the number in one field.
 
+import ./conversion { is_normal }
 import ./failure { ValueProblem }
 import ./promises
 import ./ranges { Range, Slack }
@@ -37,28 +38,34 @@ pub fn convert<N: Numeric>(number: N, route: Route, declared: Range) -> N fails 
 
   value = number.to_float()
   converted = route.for_values.apply(value)
-  if value.is_finite() and not converted.is_finite() { fail :does_not_fit(converted) }
+  if not is_normal(converted) and route.for_values.loses(value) { fail :does_not_fit(converted) }
 
-  range = declared.converted(route.for_range)
-  if route.is_exact() and only_rounds_into(number, range) {
-    fail :out_of_range(value: converted, range: range, unit: route.target_unit)
-  }
-
-  slack = slack_for(route, N.precision())
-  admitted = range.admit(converted, slack)
-    else fail :out_of_range(value: converted, range: range, unit: route.target_unit)
-
+  has_range = declared.low is not none or declared.high is not none
+  admitted = if has_range { admit(number, converted, route, declared) } else { converted }
   if route.for_values is :unchanged { return number }
-  if route.for_values.underflows(value) { fail :does_not_fit(converted) }
   stored = N.nearest(admitted) else fail :does_not_fit(converted)
   if N.precision() is :steps(step) {
     // An exact type promises every digit, so none may be lost in the float arithmetic or dropped.
+    slack = slack_for(route, N.precision())
     margin = slack.at(admitted)
     if not (slack.at(value) <= step / 10.0 and margin <= step / 10.0) { fail :too_many_digits }
     if not ((stored.to_float() - admitted).abs() <= margin) { fail :does_not_fit(converted) }
   }
 
   stored
+}
+
+// Returns the converted value if it's in the range, or an end that it only misses by rounding.
+fn admit<N: Numeric>(number: N, converted: F64, route: Route, declared: Range) -> F64
+    fails ValueProblem {
+  range = declared.converted(route.for_range)
+  if not (route.is_exact() and only_rounds_into(number, range)) {
+    // The slack takes two divisions to work out, and few numbers need it.
+    if range.includes(converted) { return converted }
+    if range.admit(converted, slack_for(route, N.precision())) is some(end) { return end }
+  }
+
+  fail :out_of_range(value: converted, range: range, unit: route.target_unit)
 }
 
 // Whether the number is just outside the range, though its float is one of the ends.

@@ -1,6 +1,7 @@
 // The range that a field declares, and how a converted value is held to it.
 
-import ./conversion { Conversion }
+import hint
+import ./conversion { Conversion, is_normal }
 
 // Both ends are inside the range. None means that there's no limit on that side.
 pub data Range { low: F64? = none, high: F64? = none }
@@ -16,6 +17,11 @@ Range is Shown {
   }
 }
 
+internal fn Range.includes(self, value: F64) -> Bool {
+  not (@low is some(low) and not (low <= value))
+    and not (@high is some(high) and not (value <= high))
+}
+
 internal spec fn Range.has(self, value: F64) -> Bool {
   (if @low is some(low) { low <= value } else { true })
     and (if @high is some(high) { value <= high } else { true })
@@ -27,22 +33,29 @@ internal spec fn Range.nearly_has(self, value: F64, slack: Slack) -> Bool {
 }
 
 internal fn Range.converted(self, conversion: Conversion) -> Range {
+  claim if conversion is :unchanged { identical(result, self) }
+  claim (result.low is none) == (@low is none) and (result.high is none) == (@high is none)
+
   Range {
     low: @low.map(end => converted_end(end, conversion, inward: 1.0)),
     high: @high.map(end => converted_end(end, conversion, inward: -1.0)),
   }
 }
 
-// An end that overflows or vanishes would let in an infinity or a zero that the declared range
-// keeps out, so it stops one float short. `inward` is the sign of a step into the range.
+// `inward` is the sign of a step into the range.
 fn converted_end(end: F64, conversion: Conversion, inward: F64) -> F64 {
   converted = conversion.apply(end)
-  if end.is_finite() and converted == -inward * F64.infinity() { return -inward * F64.max_value() }
-  if converted == 0.0 and end * inward > 0.0 and conversion.underflows(end) {
-    return inward * 5e-324
-  }
+  if end == 0.0 or is_normal(converted) { converted } else { extreme_end(end, conversion, inward) }
+}
 
-  converted
+// An end that overflows or vanishes would let in an infinity or a zero that the declared range
+// keeps out, so it stops one float short.
+fn extreme_end(end: F64, conversion: Conversion, inward: F64) -> F64 {
+  hint.no_inline()
+  converted = conversion.apply(end)
+  if not conversion.loses(end) { return converted }
+  if converted == -inward * F64.infinity() { return -inward * F64.max_value() }
+  if converted == 0.0 and end * inward > 0.0 { inward * 5e-324 } else { converted }
 }
 
 // How far rounding may have moved a number: `fraction` of its size plus `offset`. The offset is for
