@@ -26,9 +26,11 @@ pub trait Numeric: Plain {
 
 pub fn convert<N: Numeric>(number: N, route: Route, declared: Range) -> N fails ValueProblem {
   spec is_inside = promises.is_inside(number, route, declared)
+  spec is_f64 = N.precision() == :rounds(0.0)
 
   claim if is_inside { never (fails :out_of_range(_, _, _)) }
   claim if is_inside and route.for_values is :unchanged { succeeds }
+  claim if is_inside and is_f64 and not promises.is_lost(number.to_float(), route) { succeeds }
   claim if succeeds { promises.converts_to(number, result, route, declared) }
   claim if fails :out_of_range(value, range, unit) {
     identical(value, promises.amount(number, route))

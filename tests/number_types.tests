@@ -126,6 +126,55 @@ test "an integer or a Decimal is never rounded to fit" {
     == [unfit("values[1]", 0.3048)]
 }
 
+// What one length converts to, or none if it's reported.
+fn one_length<N: Measured>(take value: N, source: Str, target: Str) -> N? {
+  converted = convert(
+    Lengths { values: [value] },
+    si.using(:length, source),
+    si.using(:length, target),
+  ) catch failure {
+    :bad_values([bad]) = failure else panic("refused: {failure}")
+    expect bad.path == "values[0]" and bad.problem is :does_not_fit(_)
+    return none
+  }
+
+  converted.values[0]
+}
+
+// Each unit, in tenths of a millimetre.
+const sizes = [("mm", 10), ("in", 254), ("ft", 3048), ("yd", 9144), ("m", 10_000)]
+
+test "an integer or a Decimal converts exactly when integer arithmetic says that it fits" (
+  drawn: i16,
+) {
+  (source, source_size) = each(sizes)
+  (target, target_size) = each(sizes)
+
+  // The multiples of the target's size always come out whole, and their neighbours nearly do.
+  for n in [
+    Int(drawn),
+    drawn * Int(target_size) - 1,
+    drawn * Int(target_size),
+    drawn * Int(target_size) + 1,
+  ] {
+    exact = if n * source_size % target_size == 0 {
+      some(n * source_size / target_size)
+    } else {
+      none
+    }
+
+    expect one_length(n, source, target) == exact
+    expect one_length(Hundredths.units(n), source, target)?.units == exact
+    if i8.of(n) is some(small) {
+      expect one_length(small, source, target) == i8.of(exact else 999)
+    }
+
+    if u16.of(n) is some(small) {
+      expect one_length(small, source, target) == u16.of(exact else -1)
+    }
+  }
+}
+
 test "an integer whose last digit a float would lose is reported" {
   expect in_inches<Int>([123_456_789_012]) == [1_481_481_468_144]
   expect reported(() => in_inches<Int>([(1 << 53) + 1]))
