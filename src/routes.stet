@@ -76,6 +76,8 @@ pub fn plan(
   var answers = Answers(), routes = Routes(), bad = copy found.flawed
   for done, field in found.declared {
     invariant are_current(answers, lookup)
+
+    // Nothing is reported for as long as each field so far has a route.
     invariant bad.is_empty()
       == (found.flawed.is_empty() and every earlier in found.declared[..done] {
         if earlier.declaration.unit is some(unit) {

@@ -56,10 +56,16 @@ type Tree =
 
 Tree is Measured { grid as unit(:length, "m").at_least(0.0), long as count, longer as count }
 
+// No claim can call this lookup, since it may not give the same answer twice.
+fn logged(name: Str) -> units.Factor? {
+  Log.line("{name} at {Clock.now()}")
+  if Env.get("THOU") is none { none } else { units.Factor { dimension: :length, times: 2.0 } }
+}
+
 fn in_feet(wide: Wide) -> Wide fails units.Failure {
   claim if succeeds { result.a1 == wide.a1 and result.c1.size == wide.c1.size }
 
-  units.convert(wide, units.as_declared, units.us_customary)
+  units.convert(wide, units.as_declared, units.us_customary, logged)
 }
 
 fn main() {
