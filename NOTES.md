@@ -4,6 +4,7 @@
 1. **What is "checked in the converted unit"?** Here a range is written in the field's declared unit, and is converted along with the value. So 0 to 100 m allows 300 ft, and a report gives the value and the range in feet. The other reading, that the bare numbers 0 and 100 apply in every unit, would make a depth valid in one lab and invalid in the next.
 2. **Is every integer a count?** Here it isn't. An integer field has to say that it's a `count`, or else declare a unit, and the type is refused if it does neither. Otherwise a forgotten `length_mm: Int` would cross to feet unconverted.
 3. **Does a record with a value out of range still convert?** Here it doesn't. The call fails and reports every such value, even if the record is already in the target system.
+4. **Is a remainder past the 14th digit "cut"?** Here it isn't, since F64 arithmetic can't tell it from rounding. So an Int of 23,019,135 lb becomes 10,441,304 kg, though it's 0.00000005 kg less than that. Reporting it would take exact factors in place of F64s.
 
 ## Rules that must always hold
 1. A converted number measures the same amount as before.
@@ -14,8 +15,9 @@
 6. A number that its field can't hold after conversion is reported, and never cut to fit.
 
 ## Other rules
-- A range includes both of its ends. One whose ends are backwards stops the build.
-- Conversions are done in F64, and are right to about 14 digits. A converted value that misses an end of its range by less than that (about 7 digits for an F32) is accepted, and comes out as that end. For a temperature, those digits count from the furthest zero of the scales involved. There's no margin for an F64 whose declared, source and target units are the same.
+- A range includes both of its ends. One whose ends are backwards or NaN stops the build.
+- Conversions are done in F64, and are right to about 14 digits. A converted value that misses an end of its range by less than that (about 7 digits for an F32) is accepted, and comes out as that end. For a temperature, those digits count from the furthest zero of the scales involved. There's no margin for an F64, an integer or a Decimal whose declared, source and target units are the same, or that has no unit.
+- A finite end of a range keeps out the infinities in every unit, and one that keeps out zero still does after a change of scale.
 - A number whose unit doesn't change is never altered.
 - A float's field can't hold a converted value that's so near zero that it would lose digits: under about 2e-308 for an F64, and 1e-38 for an F32. Zero itself is fine.
 - NaN and the infinities pass through a field that has no range. NaN is outside every range.

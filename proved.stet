@@ -54,7 +54,8 @@ spec fn maker_of(cover: Cover) -> Text? {
   if cover is :lid(maker, _) { maker } else { none }
 }
 
-// For a site in its declared units. This shares nothing with the package, and has no margin.
+// Whether a site in its declared units is in range. This shares nothing with the package, and has
+// no margin.
 spec fn is_in_range(site: Site) -> Bool {
   site.visits >= 1
     and 50.0 <= site.gauge.1 <= 200.0
@@ -110,6 +111,7 @@ const lid_widths = Range { high: 36.0 }
 const pressures = Range { low: 50.0, high: 200.0 }
 const visit_counts = Range { low: 1.0 }
 
+// Each number of `b` is a right answer for the one in `a`, by that field's own unit and range.
 spec fn is_converted(a: Site, b: Site, via: SiteRoutes) -> Bool {
   converts_to(a.visits, b.visits, no_unit, visit_counts)
     and (every i in 0..2 { converts_to(a.masses[i], b.masses[i], via.gram, Range {}) })
@@ -169,6 +171,7 @@ spec fn are_reported(site: Site, via: SiteRoutes, bad: [BadValue]) -> Bool {
   }
 }
 
+// This takes the lookup as a parameter, since the prover can't tell that two closures are the same.
 fn convert_numbers(
   site: Site,
   from: System,

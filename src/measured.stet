@@ -345,6 +345,7 @@ Map<K: Untouched + Key + Shown, V: Measured> is Measured {
   }
 }
 
+// The code and the claims both call this, so that a proof knows that they get the same text.
 fn label_of<K: Shown>(key: K) -> Text { "{key}" }
 
 every tuple type is Measured {

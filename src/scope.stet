@@ -1,5 +1,5 @@
-// What the claims about a whole record know at each place inside it. This shares no code with Spot,
-// which does the same job for the walk.
+// What the claims about a whole record know at each place inside it. No running code is shared with
+// Spot, which does the same job for the walk. The `opaque`s keep proofs about wide records small.
 
 import ./declaration { Declaration }
 import ./failure { BadValue }
