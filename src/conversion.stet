@@ -1,6 +1,5 @@
 // The arithmetic that takes one number from one unit to another.
 
-import hint
 import ./catalog { Factor }
 
 pub type Conversion = unchanged | linear(times: F64, plus: F64, over: F64)
@@ -31,8 +30,6 @@ pub fn is_normal(value: F64) -> Bool { is_usable(value.abs()) }
 // Whether a value overflows, or ends up so near zero that an F64 would drop some of its digits. A
 // scale with an offset gets near zero by subtracting, which drops nothing.
 pub fn Conversion.loses(self, value: F64) -> Bool {
-  // This is seldom called, and would make the code for each number too large to inline.
-  hint.no_inline()
   :linear(_, plus, _) = self else return false
   converted = @apply(value)
   if not converted.is_finite() { return value.is_finite() }

@@ -1,6 +1,5 @@
 // The range that a field declares, and how a converted value is held to it.
 
-import hint
 import ./conversion { Conversion, is_normal }
 
 // Both ends are inside the range. None means that there's no limit on that side.
@@ -51,7 +50,6 @@ fn converted_end(end: F64, conversion: Conversion, inward: F64) -> F64 {
 // An end that overflows or vanishes would let in an infinity or a zero that the declared range
 // keeps out, so it stops one float short.
 fn extreme_end(end: F64, conversion: Conversion, inward: F64) -> F64 {
-  hint.no_inline()
   converted = conversion.apply(end)
   if not conversion.loses(end) { return converted }
   if converted == -inward * F64.infinity() { return -inward * F64.max_value() }
