@@ -16,7 +16,7 @@
 
 ## Other rules
 - A range includes both of its ends. One whose ends are backwards or NaN stops the build.
-- Conversions are done in F64, and are right to about 14 digits. A converted value that misses an end of its range by less than that (about 7 digits for an F32) is accepted, and comes out as that end. For a temperature, those digits count from the furthest zero of the scales involved. There's no margin for an F64, an integer or a Decimal whose declared, source and target units are the same, or that has no unit.
+- Conversions are done in F64, and are right to about 14 digits. A converted value that misses an end of its range by less than that (about 7 digits for an F32) is accepted, and comes out as that end. For a scale with an offset, such as a temperature, those digits count from the furthest zero of the scales involved. Each zero is itself right to about 15 digits of its distance from the base unit's, and two that agree that closely are the same zero. There's no margin for an F64, an integer or a Decimal whose declared, source and target units are the same, or that has no unit.
 - A finite end of a range keeps out the infinities in every unit, and one that keeps out zero still does after a change of scale.
 - A number whose unit doesn't change is never altered.
 - A float's field can't hold a converted value that's so near zero that it would lose digits: under about 2e-308 for an F64, and 1e-38 for an F32. Zero itself is fine.

@@ -81,11 +81,15 @@ fn only_rounds_into<N: Numeric>(number: N, range: Range) -> Bool {
 // Each is off by a few parts in 1e16.
 const conversion_error = 1e-14
 
+// A zero such as 273.15 is rounded when it's written, and again when it's joined with another.
+const zero_error = 2e-15
+
 fn slack_for(route: Route, precision: Precision) -> Slack {
   storage_error = if precision is :rounds(fraction) { fraction } else { 0.0 }
   Slack {
     fraction: if route.is_exact() { storage_error } else { storage_error + conversion_error },
     offset: route.for_values.apply(0.0).abs() + route.for_range.apply(0.0).abs(),
+    extra: zero_error * (route.for_values.shared() + route.for_range.shared()),
   }
 }
 

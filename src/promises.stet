@@ -51,7 +51,7 @@ pub spec fn converts_to<N: Numeric>(number: N, stored: N, route: Route, declared
 
 // Whether the arithmetic overflows, or gets too near zero to keep its digits.
 pub spec fn is_lost(value: F64, route: Route) -> Bool {
-  :linear(_, plus, _) = route.for_values else return false
+  :linear(_, plus, _, _) = route.for_values else return false
   converted = route.for_values.apply(value)
   (value.is_finite() and not converted.is_finite())
     or (value != 0.0 and plus == 0.0 and converted.abs() < F64.smallest_normal())
@@ -77,6 +77,7 @@ spec fn margin(value: F64, route: Route, precision: Precision) -> F64 {
   storage = if precision is :rounds(fraction) and fraction > 0.0 { 6e-8 } else { 0.0 }
   zeros = route.for_values.apply(0.0).abs() + route.for_range.apply(0.0).abs()
   (if changes_nothing(route) { storage } else { storage + 1e-14 }) * (value.abs() + zeros)
+    + 2e-15 * (route.for_values.shared() + route.for_range.shared())
 }
 
 spec fn changes_nothing(route: Route) -> Bool {

@@ -58,9 +58,10 @@ fn extreme_end(end: F64, conversion: Conversion, inward: F64) -> F64 {
 
 // How far rounding may have moved a number: `fraction` of its size plus `offset`. The offset is for
 // scales with different zeros, since a value near 0 degC has the rounding of one near 273 K.
-pub data Slack { fraction: F64, offset: F64 }
+// `extra` is for the rounding of the zeros themselves.
+pub data Slack { fraction: F64, offset: F64, extra: F64 }
 
-pub fn Slack.at(self, value: F64) -> F64 { @fraction * (value.abs() + @offset) }
+pub fn Slack.at(self, value: F64) -> F64 { @fraction * (value.abs() + @offset) + @extra }
 
 // Returns the value if it's in the range, or an end that it only misses by rounding. Without that,
 // a value at the very end of its range could be refused on its way back from another system.
