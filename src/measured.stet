@@ -1,5 +1,6 @@
 // How each kind of type is walked.
 
+import arrays
 import time
 import type_parts { Array, Optional, Rule }
 import uuid
@@ -21,6 +22,7 @@ pub trait Measured: Owned + Copy reads, builds {
   internal survey(path: Str, declaration: Declaration?, edit found: Survey) -> Bool uses nothing
 
   // Carries on after a bad value, so that all of them are reported. The result is then of no use.
+  // It builds a new value. Editing a copy would copy the inner levels again at each outer one.
   // Each user's build proves these claims again for their own types, so they have to stay cheap.
   internal converted(self, at: Spot, edit bad: List<BadValue>) -> Self uses nothing
     claim bad.size >= (old bad).size
@@ -265,17 +267,26 @@ Array<T: Measured, n> is Measured {
   }
 
   fn converted(self, at: Spot, edit bad: List<BadValue>) -> [T; n] {
-    var items = copy self
+    var items = List<T>()
+    items.reserve(n)
     for index, item in self {
       // The prover can guess these, but not for every user's type.
       invariant is_wide(self, at.scope()) or is_fair(self, at.scope(), old bad, bad)
       invariant is_wide(self, at.scope())
         or every i in 0..index { reports_all(self[i], at.scope().item("{i}"), bad) }
+      invariant items.size == index and bad.size >= (old bad).size
+      invariant if bad.size == (old bad).size {
+        every i in 0..index { self[i].has_shape_of(items[i]) }
+      }
 
-      items[index] = item.converted(at.item(index), edit bad)
+      invariant if not is_wide(self, at.scope()) and bad.size == (old bad).size {
+        every i in 0..index { self[i].converts_to(items[i], at.scope().item("{i}")) }
+      }
+
+      items.push(item.converted(at.item(index), edit bad))
     }
 
-    items
+    arrays.from_list<n, T>(items) else panic("each item was converted")
   }
 
   spec fn has_shape_of(self, other: [T; n]) -> Bool {
@@ -300,10 +311,15 @@ Map<K: Untouched + Key + Shown, V: Measured> is Measured {
   fn converted(self, at: Spot, edit bad: List<BadValue>) -> Map<K, V> {
     proof maps_go_by_entries()
 
-    var entries = copy self
+    var entries = Map<K, V>()
+    entries.reserve(@size)
     for key, value in self {
-      invariant entries.size == @size and bad.size >= (old bad).size
-      invariant every other, _ in self { entries.has(other) }
+      invariant entries.size + _rest.size() == @size and bad.size >= (old bad).size
+      invariant every other: K { entries.has(other) == (@has(other) and not _rest.has(other)) }
+      invariant if at.is_still() {
+        identical(entries.entry_list(), @entry_list()[..entries.size])
+      }
+
       invariant if bad.size == (old bad).size {
         every done, before in self {
           _rest.has(done) or (entries.get(done) is some(after) and before.has_shape_of(after))
