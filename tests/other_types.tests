@@ -80,6 +80,15 @@ test "a type that holds no measurement needs no unit, and is copied" (stamp: Sta
   units.check<(time.Date, time.TimeOfDay, time.Timestamp)>()
 }
 
+data Bill { month: time.YearMonth, length: F64 }
+Bill is Measured { length as unit(:length, "yd") }
+
+test "a month needs no declaration" {
+  month = time.YearMonth { year: 2026, month: 2 }
+  expect convert(Bill { month, length: 1.0 }, as_declared, us_customary)
+    == Bill { month, length: 3.0 }
+}
+
 type Sealed { length: F64 }
 
 Sealed is Measured {
