@@ -77,7 +77,18 @@ data Stamp {
 
 test "a type that holds no measurement needs no unit, and is copied" (stamp: Stamp) {
   expect convert(stamp, as_declared, us_customary) == stamp
-  units.check<(time.Date, time.TimeOfDay, time.Timestamp)>()
+}
+
+// Each type of std's that's a date, a time or a length of time.
+data Times {
+  dates: (time.Date, time.YearMonth),
+  times: (Moment, MonotonicTime, time.TimeOfDay, time.Timestamp),
+  unix: (time.UnixSeconds, time.UnixMilliseconds),
+  lengths: (Duration, time.NanoDuration, time.Seconds, time.Milliseconds),
+}
+
+test "no date, time or duration needs a declaration, and each is copied" (times: Times) {
+  expect convert(times, as_declared, us_customary) == times
 }
 
 data Bill { month: time.YearMonth, length: F64 }
