@@ -59,9 +59,14 @@ uuid.Uuid is Untouched
 // These are the same in every system, since they aren't numbers in some unit.
 Duration is Untouched
 Moment is Untouched
+MonotonicTime is Untouched
 time.Date is Untouched
+time.NanoDuration is Untouched
 time.TimeOfDay is Untouched
 time.Timestamp is Untouched
+time.UnixMilliseconds is Untouched
+time.UnixSeconds is Untouched
+time.YearMonth is Untouched
 
 // This is worked out when the program is built.
 pub const survey_of<T: Measured>: Survey = make_survey<T>()

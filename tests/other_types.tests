@@ -79,16 +79,18 @@ test "a type that holds no measurement needs no unit, and is copied" (stamp: Sta
   expect convert(stamp, as_declared, us_customary) == stamp
 }
 
-// Each type of std's that's a date, a time or a length of time.
+// Each type of std's that's a date, a time or a length of time, but for a Timestamp, which can't be
+// generated.
 data Times {
   dates: (time.Date, time.YearMonth),
-  times: (Moment, MonotonicTime, time.TimeOfDay, time.Timestamp),
+  times: (Moment, MonotonicTime, time.TimeOfDay),
   unix: (time.UnixSeconds, time.UnixMilliseconds),
   lengths: (Duration, time.NanoDuration, time.Seconds, time.Milliseconds),
 }
 
 test "no date, time or duration needs a declaration, and each is copied" (times: Times) {
   expect convert(times, as_declared, us_customary) == times
+  units.check<time.Timestamp>()
 }
 
 data Bill { month: time.YearMonth, length: F64 }
