@@ -112,3 +112,7 @@ test "factors whose ratio no float can hold have no conversion" {
   tiny = Factor { dimension: :length, times: 1e-300 }
   expect between(huge, tiny) is none and between(tiny, huge) is none
 }
+
+test "a tiny value keeps its digits on the way to a larger one" {
+  expect (converted(1e-318, "mi", "nm") / (1e-318 * 1609344e6)).is_near(1.0, 1e-15)
+}
