@@ -116,3 +116,24 @@ test "factors whose ratio no float can hold have no conversion" {
 test "a tiny value keeps its digits on the way to a larger one" {
   expect (converted(1e-318, "mi", "nm") / (1e-318 * 1609344e6)).is_near(1.0, 1e-15)
 }
+
+// Halving and doubling round nothing, so the answer at an ordinary size is a model for the others.
+test "a value converts as accurately at any size, unless it's reported as lost" (
+  digits: u16,
+  source_size: u32,
+  target_size: u32,
+) {
+  source = Factor { dimension: :length, times: F64(source_size) + 1.0, over: 7.0 }
+  target = Factor { dimension: :length, times: F64(target_size) + 1.0, over: 3.0 }
+  conversion = between(source, target) else panic("no conversion")
+  ordinary = conversion.apply(F64(digits))
+  for exponent in [-1074, -1060, -1045, -1030, -1022, -500, 500, 975, 990, 1007] {
+    value = F64(digits).ldexp(exponent)
+    expected = ordinary.ldexp(exponent)
+    if is_normal(expected) {
+      expect (conversion.apply(value) / expected).is_near(1.0, 1e-15)
+    } else if digits > 0 and conversion is not :unchanged {
+      expect conversion.loses(value)
+    }
+  }
+}
