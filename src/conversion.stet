@@ -16,17 +16,17 @@ pub fn between(source: Factor, target: Factor) -> Conversion? {
   if not is_usable(times) or not is_usable(over) { return none }
   if times == over and plus == 0.0 { return :unchanged }
 
-  // Dividing all three by a power of two rounds nothing. It brings `times` below 1, so that a huge
-  // value can't overflow on the way to a result that fits.
-  (fraction, exponent) = times.frexp()
+  // Dividing all three by a power of two rounds nothing. It brings `over` to just below 1, so that
+  // a value can't overflow or lose its digits on the way to a result that fits.
+  (fraction, exponent) = over.frexp()
   scaled_plus = plus.ldexp(-exponent)
-  scaled_over = over.ldexp(-exponent)
+  scaled_times = times.ldexp(-exponent)
   shared = common / over
-  if not scaled_plus.is_finite() or not shared.is_finite() or not is_usable(scaled_over) {
+  if not scaled_plus.is_finite() or not shared.is_finite() or not is_usable(scaled_times) {
     return none
   }
 
-  :linear(times: fraction, plus: scaled_plus, over: scaled_over, shared: shared)
+  :linear(times: scaled_times, plus: scaled_plus, over: fraction, shared: shared)
 }
 
 // Returns the difference of two zeros, and how much they have in common. Two that agree to 15
