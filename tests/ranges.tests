@@ -120,3 +120,21 @@ test "a report's message has the path, the value and the range" {
   failure: units.Failure = :bad_values(reported(() => convert(bath, as_declared, us_customary)))
   expect "{failure}" == "depth: 11 ft should be from 0.5 to 10 ft; ph: 15 should be at most 14"
 }
+
+// The claims about ranges leave out a record with more than 8 fields.
+data Wide { a: F64, b: F64, c: F64, d: F64, e: Text, f: Int, g: F64, h: F64, i: F64?, j: List<F64> }
+
+Wide is Measured {
+  a as unit(:length, "yd").at_most(1.0), b as unit(:length, "in"), c as unit(:length, "mi")
+  d as unit(:mass, "oz"), f as units.count, g as unit(:time, "min"), h as unit(:time, "h")
+  i as unit(:temperature, "degC").at_least(0.0), j as unit(:length, "yd").at_most(4.0)
+}
+
+test "each field of a wide record has its own unit and range" {
+  wide = Wide { a: 1.0, b: 6.0, c: 1.0, d: 4.0, e: "e", f: 7, g: 2.0, h: 2.0, i: 0.0, j: [4.0] }
+  expect convert(wide, as_declared, us_customary)
+    == Wide { ..wide, a: 3.0, b: 0.5, c: 5280.0, d: 0.25, g: 120.0, h: 7200.0, i: 32.0, j: [12.0] }
+  wrong = Wide { ..wide, a: 2.0, i: -1.0, j: [2.0, 5.0] }
+  expect reported(() => convert(wrong, as_declared, us_customary)).map(bad => bad.path)
+    == ["a", "i", "j[1]"]
+}
