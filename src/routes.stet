@@ -75,6 +75,7 @@ pub fn plan(
 
   var answers = Answers(), routes = Routes(), bad = copy found.flawed
   for done, field in found.declared {
+    // A remembered answer is as good as asking again.
     invariant are_current(answers, lookup)
 
     // Nothing is reported for as long as each field so far has a route.
