@@ -9,7 +9,7 @@
 6. **Is an F32 that's just outside its range "outside"?** Here it isn't, within about 7 digits, so that one at the end of its range survives a round trip. So 0.99999994 passes `at_least(1.0)`, and -0.00004 degC passes `at_least(0.0)` on its way to kelvin. The alternative is to report some values that only rounding moved.
 7. **How large can a type or a record be?** The spec gives no limit, and these are the ones that were found. Lifting any of them is a change of design.
    - The build and each call do work for every path through the type. With 24,000 paths a call takes 4 ms, whatever the record holds. Ten record types that each contain all the others don't build.
-   - A record that's nested 100,000 deep converts, and one that's 200,000 deep panics.
+   - A record that's nested 100,000 deep converts, and one that's 200,000 deep panics. One that contains itself through a fixed-size array takes time by the square of its depth.
    - A value that's shared through `Frozen` is converted once for each use, and the results aren't shared.
    - A record type of 960 fields stops its user's `stet prove`.
 

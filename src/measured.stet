@@ -1,6 +1,5 @@
 // How each kind of type is walked.
 
-import arrays
 import time
 import type_parts { Array, Optional, Rule }
 import uuid
@@ -22,7 +21,7 @@ pub trait Measured: Owned + Copy reads, builds {
   internal survey(path: Str, declaration: Declaration?, edit found: Survey) -> Bool uses nothing
 
   // Carries on after a bad value, so that all of them are reported. The result is then of no use.
-  // It builds a new value. Editing a copy would copy the inner levels again at each outer one.
+  // It builds a new value. Editing a copy would hold the inner levels again at each outer one.
   // Each user's build proves these claims again for their own types, so they have to stay cheap.
   internal converted(self, at: Spot, edit bad: List<BadValue>) -> Self uses nothing
     claim bad.size >= (old bad).size
@@ -291,7 +290,7 @@ Array<T: Measured, n> is Measured {
       items.push(item.converted(at.item(index), edit bad))
     }
 
-    arrays.from_list<n, T>(items) else panic("each item was converted")
+    refilled(self, items)
   }
 
   spec fn has_shape_of(self, other: [T; n]) -> Bool {
@@ -305,6 +304,18 @@ Array<T: Measured, n> is Measured {
   spec fn contains(self, scope: Scope, search: Search) -> Bool {
     any i in 0..n { self[i].contains(scope.item("{i}"), search) }
   }
+}
+
+// An array can only be made from another. This copies one after its items are converted, so that no
+// copy is held while the levels below are walked.
+fn refilled<T: Owned + Copy, n>(original: [T; n], take items: List<T>) -> [T; n] {
+  proved require items.size == n
+
+  claim every i in 0..n { identical(result[i], (old items)[i]) }
+
+  var array = copy original
+  for index, item in take items { array[index] = item }
+  array
 }
 
 // A key can't be a number, which would have no way to declare its unit.
