@@ -283,6 +283,7 @@ Array<T: Measured, n> is Measured {
         every i in 0..index { self[i].has_shape_of(items[i]) }
       }
 
+      // Until something is reported, each item so far has its right answer.
       invariant if not is_wide(self, at.scope()) and bad.size == (old bad).size {
         every i in 0..index { self[i].converts_to(items[i], at.scope().item("{i}")) }
       }
