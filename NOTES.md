@@ -1,17 +1,7 @@
 # Notes
 
 ## Open questions about the spec
-1. **What is "checked in the converted unit"?** Here a range is written in the field's declared unit, and is converted along with the value. So 0 to 100 m allows 300 ft, and a report gives the value and the range in feet. The other reading, that the bare numbers 0 and 100 apply in every unit, would make a depth valid in one lab and invalid in the next.
-2. **Is every integer a count?** Here it isn't. An integer field has to say that it's a `count`, or else declare a unit, and the type is refused if it does neither. Otherwise a forgotten `length_mm: Int` would cross to feet unconverted.
-3. **Does a record with a value out of range still convert?** Here it doesn't. The call fails and reports every such value, even if the record is already in the target system.
-4. **Is a remainder past the 14th digit "cut"?** Here it isn't, since F64 arithmetic can't tell it from rounding. So an Int of 23,019,135 lb becomes 10,441,304 kg, though it's 0.00000005 kg less than that. At 13 digits, 8% of whole pounds pass as whole kilograms, and are up to 0.04 kg out. Reporting it would take exact factors in place of F64s.
-5. **May a type opt out of the check?** Here it may. `Tag is Untouched` copies a Tag as it is, even if it holds an F64 with no unit, or a record with units, which then silently stays in the old system. The alternative is to refuse a type that holds a float or a declared unit.
-6. **Is an F32 that's just outside its range "outside"?** Here it isn't, within about 7 digits, so that one at the end of its range survives a round trip. So 0.99999994 passes `at_least(1.0)`, and -0.00004 degC passes `at_least(0.0)` on its way to kelvin. The alternative is to report some values that only rounding moved.
-7. **How large can a type or a record be?** The spec gives no limit, and these are the ones that were found. Lifting any of them is a change of design.
-   - The build and each call do work for every path through the type. With 24,000 paths a call takes 4 ms, whatever the record holds. Ten record types that each contain all the others don't build.
-   - A record that's nested 100,000 deep converts, and one that's 200,000 deep panics. One that contains itself through a fixed-size array takes time by the square of its depth.
-   - A value that's shared through `Frozen` is converted once for each use, and the results aren't shared.
-   - A record type of 960 fields stops its user's `stet prove`.
+1. **May a type opt out of the check?** Here it may. `Tag is Untouched` copies a Tag as it is, even if it holds an F64 with no unit, or a record with units, which then silently stays in the old system. The alternative is to refuse a type that holds a float or a declared unit.
 
 ## Rules that must always hold
 1. A converted number measures the same amount as before.
@@ -22,6 +12,11 @@
 6. A number that its field can't hold after conversion is reported, and never cut to fit.
 
 ## Other rules
+- A range is written in its field's declared unit, and is converted with the value. So 0 to 100 m allows 300 ft, and a report gives the value and the range in feet.
+- An integer isn't a count unless it says so, or an `Untouched` mark covers it.
+- A value out of range fails the whole call, even if the record is already in the target system.
+- A remainder past the 14th digit isn't a cut. So an Int of 23,019,135 lb becomes 10,441,304 kg, though it's 0.00000005 kg less than that. At 13 digits, a whole number of pounds can pass as whole kilograms and be 0.04 kg out.
+- An F32 has a margin of about 7 digits at the ends of its range, so that one at an end survives a round trip. So 0.99999994 passes `at_least(1.0)`, and -0.00004 degC passes `at_least(0.0)` on its way to kelvin.
 - A range includes both of its ends. One whose ends are backwards or NaN stops the build.
 - Conversions are done in F64, and are right to about 14 digits. A converted value that misses an end of its range by less than that (about 7 digits for an F32) is accepted, and comes out as that end if its unit changes. For a scale with an offset, such as a temperature, those digits count from the furthest zero of the scales involved. Each zero is itself right to about 15 digits of its distance from the base unit's, and two that agree that closely are the same zero. There's no margin for an F64, an integer or a Decimal whose declared, source and target units are the same, or that has no unit.
 - A finite end of a range keeps out the infinities in every unit, and one that keeps out zero still does after a change of scale.
@@ -35,3 +30,8 @@
 - A type is refused if its line skips a field, or puts a declaration on a field that has no number for it to reach, such as a text or a nested record.
 - A type that contains itself has each of its fields named once for each way to reach it without going round the cycle.
 - A type that can't be looked inside, such as a Deque, doesn't compile as part of a record to convert. Nor does a Map or a Set whose keys aren't Untouched: bare numbers and tuples can't be keys, and a type of the caller's own needs that line.
+- These limits of size stand:
+  - The build and each call do work for every path through the type. With 24,000 paths a call takes 4 ms, whatever the record holds. Ten record types that each contain all the others don't build.
+  - A record that's nested 100,000 deep converts, and one that's 200,000 deep panics. One that contains itself through a fixed-size array takes time by the square of its depth.
+  - A value that's shared through `Frozen` is converted once for each use, and the results aren't shared.
+  - A record type of 960 fields stops its user's `stet prove`.
