@@ -10,7 +10,7 @@ import ./src/ranges { Range }
 import ./src/routes { Route, Routes, no_unit, route_of }
 import ./src/scope { is_reported }
 import ./units {
-  BadValue, Factor, Failure, Measured, System, as_declared, count, no_custom_units, unit,
+  BadValue, Factor, Failure, Measured, System, Untouched, as_declared, count, no_custom_units, unit,
 }
 
 pub data Probe { label: Text, is_live: Bool, depth: F64?, readings: List<F64?> }
@@ -319,4 +319,35 @@ pub fn check_plant() fails Failure {
   claim fails :missing_units(["lines[].valves[].travel"])
 
   units.check<Plant>()
+}
+
+// A mark covers the text and the whole numbers here, and the pH that has a mark of its own.
+pub type Ph = distinct F64
+pub data Cell { row: Int, fee: Hundredths }
+pub data Logbook { notes: List<Text>, pages: Int, ph: Ph, extra: List<F32?>, outline: Outline? }
+pub data Shift { log: Logbook?, cells: Map<Cell, Text>, span: F64 }
+
+Ph is Untouched
+Cell is Untouched
+Logbook is Untouched
+
+pub fn convert_shift(shift: Shift, from: System, to: System) -> Shift fails Failure {
+  claim fails :missing_units([
+    "log.extra[]", "log.outline.plate.width", "log.outline.wedge.1", "cells.keys[].fee", "span",
+  ])
+
+  units.convert(shift, from, to)
+}
+
+// No unit is missing here, but a probe in the fixture could only be left in its old units.
+pub data Fixture { name: Text, probes: List<Probe> }
+pub data Run { probe: Probe, fixture: Fixture? }
+
+Fixture is Untouched
+
+pub fn convert_run(run: Run, from: System, to: System) -> Run fails Failure {
+  claim fails
+  claim never (fails :missing_units(_))
+
+  units.convert(run, from, to)
 }

@@ -1,0 +1,150 @@
+// Each kind of number, inside each kind of member, inside each kind of marked type. The paths are
+// worked out by hand.
+
+import units { Measured, Untouched, count, unit }
+
+data Bare<T> { inner: T }
+type Wrapped<T> = distinct T
+type Choice<T> = nothing | two(flag: Bool, value: T)
+
+data Lined<T> { inner: T }
+Lined<T: Measured> is Measured
+
+data MarkedRecord<T> { held: T }
+type MarkedVariant<T> = empty | held(T)
+type MarkedWrapper<T> = distinct List<T>
+
+MarkedRecord<T: Measured> is Untouched
+MarkedVariant<T: Measured> is Untouched
+MarkedWrapper<T: Measured> is Untouched
+
+type Cents = Decimal(2)
+type Ph = distinct F64
+Ph is Untouched
+
+// Only the first three of these need a unit.
+data Undeclared { wide: F64, narrow: F32, fee: Cents, serial: Int, ph: Ph, label: Text }
+
+// Only the first four of these would lose anything by being copied.
+data Declared { depth: F64, teeth: Int, wells: u8, ratio: F32, dips: Int, gain: F64, serial: Int }
+
+Declared is Measured {
+  depth as unit(:length, "m")
+  teeth as unit(:angle, "deg")
+  wells as count.at_most(96.0)
+  ratio as units.unitless.at_least(0.0)
+  dips as count
+  gain as units.unitless
+}
+
+// The kind of refusal that a type gets, and the paths that it lists.
+data Verdict { kind: Text, paths: List<Text> }
+
+fn Verdict.under(self, step: Str) -> Verdict {
+  Verdict { ..self, paths: @paths.map(path => "{step}{path}") }
+}
+
+fn verdict_on<T: Measured>() -> Verdict {
+  units.check<T>() catch failure {
+    return match failure {
+      :missing_units(paths) => Verdict { kind: "missing", paths }
+      :bad_fields(fields) => Verdict { kind: "bad", paths: fields.map(field => field.path) }
+      :bad_values(_) => panic("a type has no values")
+    }
+  }
+
+  Verdict { kind: "accepted", paths: [] }
+}
+
+fn try_in_each_mark<T: Measured>(expected: Verdict) {
+  expect verdict_on<MarkedRecord<T>>() == expected.under("held")
+  expect verdict_on<MarkedVariant<T>>() == expected.under("held")
+  expect verdict_on<MarkedWrapper<T>>() == expected.under("[]")
+
+  // A type that has a line for Measured is walked by other code than one that hasn't.
+  expect verdict_on<MarkedRecord<Bare<T>>>() == expected.under("held.inner")
+  expect verdict_on<MarkedRecord<Lined<T>>>() == expected.under("held.inner")
+}
+
+fn try_in_each<T: Measured>(expected: Verdict) {
+  try_in_each_mark<T>(expected)
+  try_in_each_mark<T?>(expected)
+  try_in_each_mark<List<T>>(expected.under("[]"))
+  try_in_each_mark<[T; 2]>(expected.under("[]"))
+  try_in_each_mark<Map<Text, T>>(expected.under("[]"))
+  try_in_each_mark<(Bool, T)>(expected.under(".1"))
+  try_in_each_mark<Box<T>>(expected)
+  try_in_each_mark<Frozen<T>>(expected)
+  try_in_each_mark<Wrapped<T>>(expected)
+  try_in_each_mark<Choice<T>>(expected.under(".two.value"))
+  try_in_each_mark<MarkedRecord<T>>(expected.under(".held"))
+}
+
+test "a float or a Decimal with no declaration is listed, wherever it is inside a mark" {
+  try_in_each<Undeclared>(Verdict { kind: "missing", paths: [".wide", ".narrow", ".fee"] })
+  try_in_each<List<F64>>(Verdict { kind: "missing", paths: ["[]"] })
+}
+
+test "a field with a unit or a range is listed, wherever it is inside a mark" {
+  try_in_each<Declared>(Verdict { kind: "bad", paths: [".depth", ".teeth", ".wells", ".ratio"] })
+}
+
+data Harmless { serial: Int, ph: Ph, label: Text, at: Moment, dips: Int, gain: F64 }
+Harmless is Measured { dips as count, gain as units.unitless }
+
+test "what the mark covers is accepted, wherever it is inside a mark" {
+  try_in_each<Harmless>(Verdict { kind: "accepted", paths: [] })
+}
+
+data Tray { wells: Int }
+Tray is Measured { wells as count.at_most(96.0) }
+
+data Collections<T: Key> { queue: Deque<T>, heap: Heap<T>, set: Set<T>, map: Map<T, Text> }
+data Priced { all: Collections<Cents> }
+data Racked { all: Collections<Tray> }
+data Numbered { all: Collections<Int> }
+
+Priced is Untouched
+Racked is Untouched
+Numbered is Untouched
+
+test "the same goes for the collections that only a marked type can hold" {
+  paths: List<Text> = ["all.queue[]", "all.heap[]", "all.set[]", "all.map.keys[]"]
+  expect verdict_on<Priced>() == Verdict { kind: "missing", paths }
+  expect verdict_on<Racked>() == Verdict { kind: "bad", paths: paths.map(path => "{path}.wells") }
+  expect verdict_on<Numbered>().kind == "accepted"
+}
+
+fn try_as_key<K: Untouched + Key + Shown>(expected: Verdict) {
+  expect verdict_on<Bare<Map<K, Text>>>() == expected.under("inner.keys[]")
+  expect verdict_on<Bare<Set<K>>>() == expected.under("inner[]")
+}
+
+test "the same goes for a marked key" {
+  try_as_key<MarkedRecord<Cents>>(Verdict { kind: "missing", paths: [".held"] })
+  try_as_key<MarkedRecord<Tray>>(Verdict { kind: "bad", paths: [".held.wells"] })
+  try_as_key<MarkedRecord<Int>>(Verdict { kind: "accepted", paths: [] })
+}
+
+data Tree<T> { value: T, archive: MarkedWrapper<Tree<T>> }
+type Chain<T> = distinct (T, MarkedWrapper<Chain<T>>)
+data Yards { length: F64 }
+Yards is Measured { length as unit(:length, "yd") }
+
+test "the same goes for a type that contains itself through a mark" {
+  expect verdict_on<Tree<Yards>>() == Verdict { kind: "bad", paths: ["archive[].value.length"] }
+  expect verdict_on<Chain<Yards>>() == Verdict { kind: "bad", paths: ["1[].0.length"] }
+
+  // As in any other cycle, a field with no unit is listed once.
+  expect verdict_on<Tree<F64>>() == Verdict { kind: "missing", paths: ["value"] }
+  expect verdict_on<Chain<F64>>() == Verdict { kind: "missing", paths: ["0"] }
+}
+
+data InYards<T> { inner: T }
+InYards<T: Measured> is Measured { inner as unit(:length, "yd") }
+
+test "the same goes for a unit that reaches into a mark from outside" {
+  expect verdict_on<InYards<(F64, MarkedWrapper<F64>)>>()
+    == Verdict { kind: "bad", paths: ["inner.1[]"] }
+  expect verdict_on<InYards<(F64, MarkedWrapper<Int>, Ph)>>().kind == "accepted"
+}
