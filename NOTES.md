@@ -1,15 +1,16 @@
 # Notes
 
 ## Open questions about the spec
-1. **May a type opt out of the check?** Here it may. `Tag is Untouched` copies a Tag as it is, even if it holds an F64 with no unit, or a record with units, which then silently stays in the old system. The alternative is to refuse a type that holds a float or a declared unit.
+There are none.
 
 ## Rules that must always hold
 1. A converted number measures the same amount as before.
 2. My text, flags and counts, the lengths of my arrays and the presence of my optional members are the same after conversion as before.
 3. Converting my record into the system that it's already in gives me an equal record.
-4. If any numeric field has no unit, nothing is converted, and I'm told the paths of exactly those fields.
+4. If any numeric field has no declaration, nothing is converted, and I'm told the paths of exactly those fields.
 5. A value outside its field's range is reported with its path, and one inside it is never reported, whatever the units.
 6. A number that its field can't hold after conversion is reported, and never cut to fit.
+7. If my record converts, no field that declares a unit was left in the old system, and no declared range went unchecked, in any type that the package can look inside.
 
 ## Other rules
 - A range is written in its field's declared unit, and is converted with the value. So 0 to 100 m allows 300 ft, and a report gives the value and the range in feet.
@@ -27,9 +28,13 @@
 - A type's own `where` applies to the bare converted number, and isn't converted as a declared range is. A value that breaks it is reported with its path, unless a value inside it was reported already.
 - A system has one unit for each dimension, so a field that's declared in mm becomes metres in `si`. A system that lacks one of a record's dimensions is refused.
 - The caller's lookup comes before the built-in units, and is asked about each name once in a call.
-- A type is refused if its line skips a field, or puts a declaration on a field that has no number for it to reach, such as a text or a nested record.
-- A type that contains itself has each of its fields named once for each way to reach it without going round the cycle.
-- A type that can't be looked inside, such as a Deque, doesn't compile as part of a record to convert. Nor does a Map or a Set whose keys aren't Untouched: bare numbers and tuples can't be keys, and a type of the caller's own needs that line.
+- A type is refused if its line skips a field, or puts a declaration on a field that has no number for it to reach, such as a text or a nested record. Inside an `Untouched` type, a skipped field is taken on trust, and a plain `count` or `unitless` is never refused.
+- An optional number, or a record of one number, isn't just a name for that number, so `Untouched` doesn't cover its float. A Decimal with no places is still a Decimal.
+- A field's declaration reaches the floats and Decimals in a marked distinct type, such as a `distinct List<F64>`, so a unit or a range there is refused. It doesn't apply to whole numbers in that type, or to a marked name for one number.
+- A field that's refused for being inside a mark is told the nearest marked type around it.
+- A Map's keys have the path `name.keys[]`, and a Set's items have `name[]`.
+- A type that contains itself has each of its fields named once for each way to reach it without going round the cycle. If the cycle passes through a mark, its units and ranges are refused where the walk meets them inside the mark.
+- Unless it's inside an `Untouched` type, a Deque, a Heap or a type that can't be looked inside doesn't compile as part of a record to convert. Nor does a Map or a Set whose keys aren't Untouched: bare numbers and tuples can't be keys, and a type of the caller's own needs that line.
 - These limits of size stand:
   - The build and each call do work for every path through the type. With 24,000 paths a call takes 4 ms, whatever the record holds. Ten record types that each contain all the others don't build.
   - A record that's nested 100,000 deep converts, and one that's 200,000 deep panics. One that contains itself through a fixed-size array takes time by the square of its depth.

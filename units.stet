@@ -11,13 +11,19 @@ import ./src/routes
 import ./src/scope
 import ./src/spot
 import ./src/systems
+import ./src/untouched
 
 // A record declares its fields' units in a line for this, as in
 // `Probe is Measured { depth as unit(:length, "m") }`.
 pub trait Measured = measured.Measured
 
 // A type that holds no measurement can say `Serial is Untouched`, and is then copied as it is.
-pub trait Untouched = measured.Untouched
+// It's refused if it turns out to hold a float with no declaration, a unit or a range.
+pub trait Untouched = untouched.Untouched
+
+// Every type meets this, but a type parameter has to ask for it, as in
+// `Tagged<T: units.Inspected + Owned + Copy> is Untouched`.
+pub trait Inspected = untouched.Inspected
 
 pub type Declaration = declaration.Declaration
 pub type Dimension = catalog.Dimension

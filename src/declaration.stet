@@ -10,6 +10,11 @@ pub type Declaration { internal unit: Unit?, internal range: Range }
 
 pub fn of(take unit: Unit?) -> Declaration { Declaration { unit, range: Range {} } }
 
+// Whether a number with this declaration has to be converted or checked, and can't just be copied.
+internal fn Declaration.has_unit_or_range(self) -> Bool {
+  @unit is not none or @range.low is not none or @range.high is not none
+}
+
 // Limits the field to a range, which is given in the field's declared unit and includes both ends.
 pub fn Declaration.between(self, low: F64, high: F64) -> Declaration {
   require low <= high

@@ -19,6 +19,7 @@ pub type FieldProblem =
   | not_in_system(Dimension)
   | bad_factor(Text)           // The lookup's factor for this unit isn't positive and finite.
   | too_far_apart(Text, Text)  // No F64 can hold the ratio of these two units.
+  | inside_untouched(Text)     // The field has a unit or a range, but is in this marked type.
 
 // The path has each index, as in `probes[2].depth`.
 pub data BadValue { path: Text, problem: ValueProblem }
@@ -50,6 +51,7 @@ FieldProblem is Shown {
       :not_in_system(dimension) => "one of the systems has no unit of {dimension}"
       :bad_factor(name) => "the factor for {name} isn't positive and finite"
       :too_far_apart(one, other) => "the ratio of {one} to {other} is too large or too small"
+      :inside_untouched(name) => "its declaration would be ignored, as {name} is marked Untouched"
     }
   }
 }

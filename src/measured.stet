@@ -1,20 +1,19 @@
 // How each kind of type is walked.
 
-import time
 import type_parts { Array, Optional, Rule }
-import uuid
 import ./declaration { Declaration }
 import ./failure { BadValue, Failure, ValueProblem }
 import ./numbers { Numeric }
 import ./promises
 import ./scope { Scope, Search, is_blamed, is_reported }
 import ./spot { Spot }
-import ./survey { Survey, field_path, value_path }
+import ./survey { Survey, field_path, key_path, value_path }
+import ./untouched { Inspected, Untouched }
 
 // A type whose numbers can be converted. A field's declaration reaches through optionals, arrays,
 // maps, tuples and wrappers to the numbers in them. It stops at a record or a variant, which
 // declares its own.
-pub trait Measured: Owned + Copy reads, builds {
+pub trait Measured: Inspected + Owned + Copy reads, builds {
   note Declaration
 
   // Returns true if the type has a number that the declaration reaches.
@@ -43,29 +42,6 @@ pub trait Measured: Owned + Copy reads, builds {
   // Whether the search finds what it's looking for anywhere in this value.
   internal spec contains(self, scope: Scope, search: Search) -> Bool
 }
-
-// A type that holds no measurement, and is copied as it is.
-pub trait Untouched: Owned + Copy {
-  else "A Map's keys and a Set's items can't declare a unit, so their type has to be Untouched."
-}
-
-Text is Untouched
-Char is Untouched
-Bool is Untouched
-Set<T: Untouched + Key> is Untouched
-uuid.Uuid is Untouched
-
-// These are the same in every system, since they aren't numbers in some unit.
-Duration is Untouched
-Moment is Untouched
-MonotonicTime is Untouched
-time.Date is Untouched
-time.NanoDuration is Untouched
-time.TimeOfDay is Untouched
-time.Timestamp is Untouched
-time.UnixMilliseconds is Untouched
-time.UnixSeconds is Untouched
-time.YearMonth is Untouched
 
 // This is worked out when the program is built.
 pub const survey_of<T: Measured>: Survey = make_survey<T>()
@@ -168,7 +144,9 @@ pub fn convert<T: Measured>(value: T, at: Spot) -> T fails Failure {
 }
 
 every Untouched is Measured {
-  fn survey(_path: Str, _declaration: Declaration?, edit _found: Survey) -> Bool { false }
+  fn survey(path: Str, declaration: Declaration?, edit found: Survey) -> Bool {
+    Self.survey_inside(path, declaration, edit found)
+  }
 
   fn converted(self, _at: Spot, edit _bad: List<BadValue>) -> Self { self }
 
@@ -181,7 +159,7 @@ every Untouched is Measured {
 
 every Numeric is Measured {
   fn survey(path: Str, declaration: Declaration?, edit found: Survey) -> Bool {
-    found.add_number(path, declaration)
+    found.add_number(path, declaration, Self.is_integer())
     true
   }
 
@@ -322,6 +300,7 @@ fn refilled<T: Owned + Copy, n>(original: [T; n], take items: List<T>) -> [T; n]
 // A key can't be a number, which would have no way to declare its unit.
 Map<K: Untouched + Key + Shown, V: Measured> is Measured {
   fn survey(path: Str, declaration: Declaration?, edit found: Survey) -> Bool {
+    _ = K.survey_inside(key_path(path), none, edit found)
     V.survey("{path}[]", declaration, edit found)
   }
 
@@ -427,11 +406,11 @@ every tuple type is Measured {
 every record of Measured is Measured {
   fn survey(path: Str, _declaration: Declaration?, edit found: Survey) -> Bool {
     if not found.enter(Self.facts.full_name) { return false }
-    for name in Self.facts.skipped { found.add_flaw(field_path(path, name), :skipped) }
+    for name in Self.facts.skipped { found.add_skipped(field_path(path, name)) }
     for part<F> in Self {
       here = field_path(path, part.name)
       is_reached = F.survey(here, part.note, edit found)
-      if part.note is not none and not is_reached { found.add_flaw(here, :nothing_to_measure) }
+      if not is_reached and part.note is some(declaration) { found.add_unused(here, declaration) }
     }
 
     found.leave()
@@ -488,7 +467,7 @@ every variant of Measured is Measured {
         }
       }
 
-      if case.note is not none and not is_reached { found.add_flaw(here, :nothing_to_measure) }
+      if not is_reached and case.note is some(declaration) { found.add_unused(here, declaration) }
     }
 
     found.leave()

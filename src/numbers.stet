@@ -11,6 +11,7 @@ pub type Precision = rounds(F64) | steps(F64)
 
 pub trait Numeric: Plain {
   precision() -> Precision uses nothing { :steps(1.0) }
+  is_integer() -> Bool uses nothing { true }
   to_float(self) -> F64 uses nothing
 
   // 1 if the number is above its float, and -1 if it's below. It's 0 unless the number has more
@@ -95,12 +96,14 @@ fn slack_for(route: Route, precision: Precision) -> Slack {
 
 F64 is Numeric {
   fn precision() -> Precision { :rounds(0.0) }
+  fn is_integer() -> Bool { false }
   fn to_float(self) -> F64 { self }
   fn nearest(value: F64) -> F64? { value }
 }
 
 F32 is Numeric {
   fn precision() -> Precision { :rounds(6e-8) }
+  fn is_integer() -> Bool { false }
   fn to_float(self) -> F64 { F64(self) }
 
   fn nearest(value: F64) -> F32? {
@@ -112,6 +115,7 @@ F32 is Numeric {
 
 every Decimal is Numeric {
   fn precision() -> Precision { :steps(F64(Self.units(1))) }
+  fn is_integer() -> Bool { false }
   fn to_float(self) -> F64 { F64(self) }
   fn nearest(value: F64) -> Self? { Self.from_float(value, :half_even) }
 

@@ -10,26 +10,58 @@ pub data Survey {
   declared: List<Field> = [],
   undeclared: List<Text> = [],
   flawed: List<BadField> = [],
-  open_types: List<Text> = [],            // The records and variants that the walk is inside of.
-  open_wrappers: List<(Text, Int)> = [],  // Each has the number of types that were open around it.
+  open_marks: List<Text> = [],   // The Untouched types that the walk is inside of.
+  open_types: List<Visit> = [],  // The same for records and variants.
+  open_wrappers: List<Visit> = [],
 }
 
-pub fn Survey.add_number(edit self, path: Str, declaration: Declaration?) {
+// A type that's met again inside a mark is walked again, since its units are flaws there.
+pub data Visit {
+  type_name: Text,
+  is_marked: Bool,
+  types_around: Int = 0,  // For a wrapper, the number of records and variants that were open.
+}
+
+fn Survey.is_marked(self) -> Bool { not @open_marks.is_empty() }
+
+pub fn Survey.add_number(edit self, path: Str, declaration: Declaration?, is_integer: Bool) {
   match declaration {
+    some(found) if @is_marked() => @add_unused(path, found)
     some(found) => @declared.push(Field { path, declaration: found })
+    none if @is_marked() and (is_integer or @is_repeating()) => {}
     none => @undeclared.push(path)
   }
 }
 
-pub fn Survey.add_flaw(edit self, path: Str, take problem: FieldProblem) {
+// Adds a field whose declaration the conversion wouldn't use. Inside a mark, a plain count or pure
+// number loses nothing by that.
+pub fn Survey.add_unused(edit self, path: Str, declaration: Declaration) {
+  match @open_marks.last() {
+    some(mark) if declaration.has_unit_or_range() => @add_flaw(path, :inside_untouched(mark))
+    some(_) => {}
+    none => @add_flaw(path, :nothing_to_measure)
+  }
+}
+
+// Inside a mark, a skipped field is copied with the rest, and so isn't lost.
+pub fn Survey.add_skipped(edit self, path: Str) {
+  if not @is_marked() { @add_flaw(path, :skipped) }
+}
+
+fn Survey.add_flaw(edit self, path: Str, take problem: FieldProblem) {
   @flawed.push(BadField { path, problem })
 }
+
+pub fn Survey.enter_mark(edit self, type_name: Str) { @open_marks.push(type_name) }
+
+pub fn Survey.leave_mark(edit self) { _ = @open_marks.pop() }
 
 // Returns false if the walk is already inside this type. Stopping there lists each field of a type
 // that contains itself once, at its shortest path.
 pub fn Survey.enter(edit self, type_name: Str) -> Bool {
-  if @open_types.has(type_name) { return false }
-  @open_types.push(type_name)
+  visit = Visit { type_name, is_marked: @is_marked() }
+  if @open_types.has(visit) { return false }
+  @open_types.push(visit)
   true
 }
 
@@ -38,19 +70,29 @@ pub fn Survey.leave(edit self) { _ = @open_types.pop() }
 // A wrapper takes its declaration from the field that it's in, so it only repeats itself if the
 // walk comes back to it within that same field.
 pub fn Survey.enter_wrapper(edit self, type_name: Str) -> Bool {
-  wrapper = (Text(type_name), @open_types.size)
-  if @open_wrappers.has(wrapper) { return false }
-  @open_wrappers.push(wrapper)
+  visit = Visit { type_name, is_marked: @is_marked(), types_around: @open_types.size }
+  if @open_wrappers.has(visit) { return false }
+  @open_wrappers.push(visit)
   true
 }
 
 pub fn Survey.leave_wrapper(edit self) { _ = @open_wrappers.pop() }
+
+// Whether the walk has come back, through a mark, to a type that it's already inside of. That
+// type's missing units are listed at their shorter paths.
+fn Survey.is_repeating(self) -> Bool { has_repeat(@open_types) or has_repeat(@open_wrappers) }
+
+fn has_repeat(visits: [Visit]) -> Bool {
+  visits.any(visit => visit.is_marked and visits.has(Visit { ..visit, is_marked: false }))
+}
 
 pub fn field_path(parent: Str, name: Str) -> Text {
   var path = Text(parent)
   add_field(edit path, name)
   path
 }
+
+pub fn key_path(map_path: Str) -> Text { field_path(map_path, "keys[]") }
 
 // The only value of a case has the case's own path.
 pub fn value_path(case_path: Str, name: Str, index: Int, size: Int) -> Text {
