@@ -13,6 +13,11 @@ pub data Survey {
   open_marks: List<Text> = [],   // The Untouched types that the walk is inside of.
   open_types: List<Visit> = [],  // The same for records and variants.
   open_wrappers: List<Visit> = [],
+
+  // The records and variants that have been met inside marks. Until a mark is found to hide
+  // something, there are no paths to list, so each only has to be walked once.
+  marked_types: Set<Text> = Set(),
+  has_hidden_field: Bool = false,
 }
 
 // A type that's met again inside a mark is walked again, since its units are flaws there.
@@ -28,18 +33,22 @@ pub fn Survey.add_number(edit self, path: Str, declaration: Declaration?, is_int
   match declaration {
     some(found) if @is_marked() => @add_unused(path, found)
     some(found) => @declared.push(Field { path, declaration: found })
-    none if @is_marked() and (is_integer or @is_repeating()) => {}
-    none => @undeclared.push(path)
+    none if not @is_marked() => @undeclared.push(path)
+    none if is_integer => {}
+    none => {
+      @has_hidden_field = true
+      if not @is_repeating() { @undeclared.push(path) }
+    }
   }
 }
 
 // Adds a field whose declaration the conversion wouldn't use. Inside a mark, a plain count or pure
 // number loses nothing by that.
 pub fn Survey.add_unused(edit self, path: Str, declaration: Declaration) {
-  match @open_marks.last() {
-    some(mark) if declaration.has_unit_or_range() => @add_flaw(path, :inside_untouched(mark))
-    some(_) => {}
-    none => @add_flaw(path, :nothing_to_measure)
+  mark = @open_marks.last() else return @add_flaw(path, :nothing_to_measure)
+  if declaration.has_unit_or_range() {
+    @has_hidden_field = true
+    @add_flaw(path, :inside_untouched(mark))
   }
 }
 
@@ -61,6 +70,7 @@ pub fn Survey.leave_mark(edit self) { _ = @open_marks.pop() }
 pub fn Survey.enter(edit self, type_name: Str) -> Bool {
   visit = Visit { type_name, is_marked: @is_marked() }
   if @open_types.has(visit) { return false }
+  if @is_marked() and not @has_hidden_field and not @marked_types.add(type_name) { return false }
   @open_types.push(visit)
   true
 }

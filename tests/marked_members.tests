@@ -148,3 +148,32 @@ test "the same goes for a unit that reaches into a mark from outside" {
     == Verdict { kind: "bad", paths: ["inner.1[]"] }
   expect verdict_on<InYards<(F64, MarkedWrapper<Int>, Ph)>>().kind == "accepted"
 }
+
+// These ten all contain each other, so there are about a million paths through them.
+data KnotA { rest: List<Knots> }
+data KnotB { rest: List<Knots> }
+data KnotC { rest: List<Knots> }
+data KnotD { rest: List<Knots> }
+data KnotE { rest: List<Knots> }
+data KnotF { rest: List<Knots> }
+data KnotG { rest: List<Knots> }
+data KnotH { rest: List<Knots> }
+data KnotI { rest: List<Knots> }
+data KnotJ { rest: List<Knots> }
+type Knots = (KnotA, KnotB, KnotC, KnotD, KnotE, KnotF, KnotG, KnotH, KnotI, KnotJ)
+
+test "a marked type that hides nothing can have any number of paths" {
+  expect verdict_on<MarkedRecord<Knots>>().kind == "accepted"
+}
+
+data Hub<T> { spoke: Spoke<T>, value: T }
+data Spoke<T> { hubs: List<Hub<T>> }
+data Wheel { hub: Hub<F64>, spoke: Spoke<F64> }
+data Cart { store: MarkedRecord<(List<Cart>, Bare<F64>)>, load: Bare<F64> }
+
+test "a type that seemed harmless on one path is still walked on the next" {
+  expect verdict_on<MarkedRecord<Wheel>>().paths == ["held.hub.value", "held.spoke.hubs[].value"]
+  expect verdict_on<MarkedRecord<(Hub<Yards>, Spoke<Yards>)>>().paths
+    == ["held.0.value.length", "held.1.hubs[].value.length"]
+  expect verdict_on<Cart>().paths == ["store.held.1.inner", "load.inner"]
+}
