@@ -1,6 +1,6 @@
 // How a failure's message names its paths.
 
-import units { Measured, as_declared, convert, unit, us_customary }
+import units { BadField, BadValue, Failure, Measured, as_declared, convert, unit, us_customary }
 import ./helpers { reported }
 
 fn message_of<T: Measured>(record: T) -> Text {
@@ -23,4 +23,26 @@ test "a bare number is called the value" {
   expect units.check<F64>() fails :missing_units([""])
   expect message_of<List<F64>>([1.0]) == "no unit is declared for []"
   expect message_of<F64>(1.0) == "no unit is declared for the value"
+}
+
+// `failure_at` gives a failure that has the same problem at each of some paths.
+fn try_paths(problem: Str, failure_at: fn(List<Text>) -> Failure) {
+  expect "{failure_at([""])}" == problem
+  expect "{failure_at(["a[0].b"])}" == "a[0].b: {problem}"
+  expect "{failure_at(["a", "", "b"])}" == "a: {problem}; {problem}; b: {problem}"
+}
+
+test "any problem with a field follows its path, or stands alone" (problem: units.FieldProblem) {
+  try_paths("{problem}", paths => :bad_fields(paths.map(path => BadField { path, problem })))
+}
+
+test "any problem with a value follows its path, or stands alone" (problem: units.ValueProblem) {
+  try_paths("{problem}", paths => :bad_values(paths.map(path => BadValue { path, problem })))
+}
+
+test "a refusal for missing units has a name for each path" (lengths: List<u8>) {
+  failure: Failure = :missing_units(lengths.map(length => "x".repeat(Int(length) % 3)))
+  names =
+    "{failure}".trim_prefix("no unit is declared for ").split_text(", ").map(name => Text(name))
+  expect lengths.is_empty() or (names.size == lengths.size and not names.has(""))
 }
