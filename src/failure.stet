@@ -34,11 +34,20 @@ pub type ValueProblem =
 Failure is Shown {
   fn text(self) -> Text {
     match self {
-      :missing_units(paths) => "no unit is declared for {paths.join(", ")}"
-      :bad_fields(fields) => fields.map(field => "{field.path}: {field.problem}").join("; ")
-      :bad_values(values) => values.map(value => "{value.path}: {value.problem}").join("; ")
+      :missing_units(paths) => "no unit is declared for {paths.map(name_of).join(", ")}"
+      :bad_fields(fields) => fields.map(field => located(field.path, field.problem)).join("; ")
+      :bad_values(values) => values.map(value => located(value.path, value.problem)).join("; ")
     }
   }
+}
+
+// The value that was passed has an empty path.
+fn name_of(path: Str) -> Str {
+  if path.is_empty() { "the value" } else { path }
+}
+
+fn located(path: Str, problem: any Shown) -> Text {
+  if path.is_empty() { "{problem}" } else { "{path}: {problem}" }
 }
 
 FieldProblem is Shown {
