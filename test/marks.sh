@@ -15,16 +15,27 @@ cat > src/main.stet <<'END'
 fn main() {}
 END
 
+cat > src/headers.stet <<'END'
+import lab/units { Untouched }
+
+data Weather { ambient: F64 }
+pub data Header { weather: Weather }
+pub Header is Untouched { may read }
+END
+
 cat > src/main.tests <<'END'
 import json { Json }
 import zone
 import lab/units { Measured, Untouched, as_declared, convert, unit, us_customary }
+import ./headers { Header }
 
 type Offset = distinct zone.Offset
 type Sealed { level: F64 }
 type Closed { level: F64 }
-data Crate { closed: Closed }
+data Saved { name: Text, level: F64 = 0.0 }
+data Crate { closed: Closed, saved: List<Saved> }
 
+Saved is Json { skip level }
 Offset is Untouched
 Sealed is Untouched
 Crate is Untouched
@@ -36,7 +47,7 @@ fn visit(length: F64) -> Visit {
   Visit {
     offset: Offset(zone.Offset { seconds: 3600, name: "CET" }),
     sealed: Sealed { level: 1.5 },
-    crate: Crate { closed: Closed { level: 2.5 } },
+    crate: Crate { closed: Closed { level: 2.5 }, saved: [Saved { name: "a", level: 3.5 }] },
     length,
   }
 }
@@ -56,8 +67,8 @@ data Tagged<T> { tag: T }
 Tagged<T: units.Inspected + Owned + Copy> is Untouched
 
 test "a mark shows lent fields, those that only Json skips, and a generic type's arguments" {
-  expect units.check<(Lent, Cached, Tagged<F64>, Tagged<Set<Int>>)>() fails :missing_units([
-    "0.level", "1.level", "2.tag",
+  expect units.check<(Lent, Cached, Tagged<F64>, Tagged<Set<Int>>, Header)>() fails :missing_units([
+    "0.level", "1.level", "2.tag", "4.weather.ambient",
   ])
 }
 
