@@ -11,9 +11,12 @@ There are none.
 5. A value outside its field's range is reported with its path, and one inside it is never reported, whatever the units.
 6. A number that its field can't hold after conversion is reported, and never cut to fit.
 7. If my record converts, no field that declares a unit was left in the old system, and no declared range went unchecked, in any type that the package can look inside.
+8. The unit that the list gives for a field is the one that a conversion to that system leaves its numbers in, and that a conversion from that system reads them in.
+9. Each of these rules holds whether or not my fields and systems have roles.
+10. Systems without roles give the same answers, as fast, whether or not my fields have roles.
 
 ## Other rules
-- A range is written in its field's declared unit, and is converted with the value. So 0 to 100 m allows 300 ft, and a report gives the value and the range in feet.
+- A range is written in its field's declared unit, and is converted with the value. So 0 to 100 m allows 300 ft, and a report gives the value and the range in feet, or whatever that field's own target unit is. The list of units gives the same range.
 - An integer isn't a count unless it says so, or an `Untouched` mark covers it.
 - A value out of range fails the whole call, even if the record is already in the target system.
 - A remainder past the 14th digit isn't a cut. So an Int of 23,019,135 lb becomes 10,441,304 kg, though it's 0.00000005 kg less than that. At 13 digits, a whole number of pounds can pass as whole kilograms and be 0.04 kg out.
@@ -21,12 +24,16 @@ There are none.
 - A range includes both of its ends. One whose ends are backwards or NaN stops the build.
 - Conversions are done in F64, and are right to about 14 digits. A converted value that misses an end of its range by less than that (about 7 digits for an F32) is accepted, and comes out as that end if its unit changes. For a scale with an offset, such as a temperature, those digits count from the furthest zero of the scales involved. Each zero is itself right to about 15 digits of its distance from the base unit's, and two that agree that closely are the same zero. There's no margin for an F64, an integer or a Decimal whose declared, source and target units are the same, or that has no unit.
 - A finite end of a range keeps out the infinities in every unit, and one that keeps out zero still does after a change of scale.
-- A number whose unit doesn't change is never altered.
+- A number whose own unit doesn't change is never altered, whatever happens to others of its dimension.
 - A float's field can't hold a converted value that's so near zero that it would lose digits: under about 2e-308 for an F64, and 1e-38 for an F32. Zero itself is fine.
 - NaN and the infinities pass through a field that has no range. NaN is outside every range.
 - An integer or a Decimal that has more than about 13 digits, before or after a change of unit, is reported, since its last digit couldn't be trusted.
 - A type's own `where` applies to the bare converted number, and isn't converted as a declared range is. A value that breaks it is reported with its path, unless a value inside it was reported already.
-- A system has one unit for each dimension, so a field that's declared in mm becomes metres in `si`. A system that lacks one of a record's dimensions is refused.
+- In a system, a field is in the unit for its dimension and role, if there is one. Otherwise it's in its dimension's unit, so a field that's declared in mm becomes metres in `si`. A field that the system has neither for is refused, unless the system was made from `as_declared`.
+- A role is any text, even an empty one, and is matched exactly. One on a count or a pure number stops the build, and so does a second role on one field.
+- Once a system has any role in a dimension, it refuses each field of that dimension whose role it doesn't have. That goes for a system made from `as_declared`, and for one whose only role is used by no field. A field with no role isn't refused for this. A field that has other problems too is told about its role.
+- Apart from that, a system's role that no field uses is ignored, and the lookup isn't asked about its unit. A unit that can't be used only spoils the fields that would be in it.
+- The list of units has the paths and the order that a refusal for missing units would have, so a field that holds a tuple has an entry for each number in it. An entry has its field's role even if the system has no roles.
 - The caller's lookup comes before the built-in units, and is asked about each name once in a call.
 - A type is refused if its line skips a field, or puts a declaration on a field that has no number for it to reach, such as a text or a nested record. Inside an `Untouched` type, a skipped field is taken on trust, and a plain `count` or `unitless` is never refused.
 - An optional number, or a record of one number, isn't just a name for that number, so `Untouched` doesn't cover its float. A Decimal with no places is still a Decimal.
