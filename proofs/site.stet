@@ -3,11 +3,11 @@
 part of proved
 
 spec fn agrees(planned: Routes, via: SiteRoutes) -> Bool {
-  identical(planned.get("mm"), some(via.mm))
-    and identical(planned.get("degC"), some(via.celsius))
-    and identical(planned.get("in"), some(via.inch))
-    and identical(planned.get("g"), some(via.gram))
-    and identical(planned.get("kPa"), some(via.kilopascal))
+  identical(planned.get(Unit { dimension: :length, name: "mm" }), some(via.mm))
+    and identical(planned.get(Unit { dimension: :temperature, name: "degC" }), some(via.celsius))
+    and identical(planned.get(Unit { dimension: :length, name: "in" }), some(via.inch))
+    and identical(planned.get(Unit { dimension: :mass, name: "g" }), some(via.gram))
+    and identical(planned.get(Unit { dimension: :pressure, name: "kPa" }), some(via.kilopascal))
 }
 
 proof fn has_site_routes(

@@ -16,11 +16,29 @@ pub fn Route.is_exact(self) -> Bool { @for_values is :unchanged and @for_range i
 // The route of a count or a pure number.
 pub const no_unit = Route { target_unit: "", for_values: :unchanged, for_range: :unchanged }
 
-// Has a route for each unit that a type declares, by the unit's name.
-pub type Routes = Map<Text, Route>
+// Has a route for each unit that a type declares. It's asked for every field of every record, so it
+// goes by the unit's name alone unless one of the systems has roles.
+pub type Routes {
+  has_roles: Bool,
+  by_name: Map<Text, Route> = Map(),
+  by_role: Map<Unit, Route> = Map(),
+}
+
+fn Routes.goes_by_role(self, unit: Unit) -> Bool { @has_roles and unit.role is not none }
+
+pub fn Routes.get(self, unit: Unit) -> read Route? {
+  from self
+
+  if @goes_by_role(unit) { @by_role.get(unit) } else { @by_name.get(unit.name) }
+}
+
+fn Routes.put(edit self, unit: Unit, take route: Route) {
+  if @goes_by_role(unit) { @by_role[unit] = route } else { @by_name[unit.name] = route }
+}
 
 pub spec fn change_nothing(routes: Routes) -> Bool {
-  every _, route in routes { route.for_values is :unchanged }
+  (every _, route in routes.by_name { route.for_values is :unchanged })
+    and every _, route in routes.by_role { route.for_values is :unchanged }
 }
 
 // A unit's route, or none if it has none. These three ask the lookup afresh each time, so the
@@ -43,7 +61,11 @@ pub spec fn route_of(
 spec fn link_of(source: Unit, target: Unit, lookup: readonly fn(Str) -> Factor?) -> Conversion? {
   source_factor = try factor_of(source, lookup)
   target_factor = try factor_of(target, lookup)
-  if source == target { :unchanged } else { conversion.between(source_factor, target_factor) }
+  if source.name == target.name {
+    :unchanged
+  } else {
+    conversion.between(source_factor, target_factor)
+  }
 }
 
 spec fn factor_of(unit: Unit, lookup: readonly fn(Str) -> Factor?) -> Factor? {
@@ -66,14 +88,15 @@ pub fn plan(
   claim if succeeds {
     every field in found.declared {
       if field.declaration.unit is some(unit) {
-        identical(result.get(unit.name), route_of(unit, source, target, lookup))
+        identical(result.get(unit), route_of(unit, source, target, lookup))
       }
     }
   }
 
   if not found.undeclared.is_empty() { fail :missing_units(found.undeclared) }
 
-  var answers = Answers(), routes = Routes(), bad = copy found.flawed
+  var answers = Answers(), bad = copy found.flawed
+  var routes = Routes { has_roles: source.has_roles() or target.has_roles() }
   for done, field in found.declared {
     // A remembered answer is as good as asking again.
     invariant are_current(answers, lookup)
@@ -89,15 +112,17 @@ pub fn plan(
     invariant every earlier in found.declared[..done] {
       if earlier.declaration.unit is some(unit)
           and route_of(unit, source, target, lookup) is some(expected) {
-        identical(routes.get(unit.name), some(expected))
+        identical(routes.get(unit), some(expected))
       }
     }
 
     unit = field.declaration.unit else continue
-    routes[unit.name] = route(unit, source, target, edit answers, lookup) catch problem {
+    planned = route(unit, source, target, edit answers, lookup) catch problem {
       bad.push(BadField { path: field.path, problem })
       continue
     }
+
+    routes.put(unit, planned)
   }
 
   if not bad.is_empty() { fail :bad_fields(bad) }
@@ -149,7 +174,7 @@ fn link(
   }
 
   source_factor = factor(source, edit answers, lookup)
-  if source == target { return :unchanged }
+  if source.name == target.name { return :unchanged }
   conversion.between(source_factor, factor(target, edit answers, lookup))
     else fail :too_far_apart(source.name, target.name)
 }

@@ -20,7 +20,7 @@ pub spec fn Scope.field(self, name: Str, declaration: Declaration?) -> Scope {
 
   bare = Scope { ..root(@routes), path: dotted(@path, name) }
   declared = declaration else return bare
-  route = if declared.unit is some(unit) { @routes.get(unit.name) else no_unit } else { no_unit }
+  route = if declared.unit is some(unit) { @routes.get(unit) else no_unit } else { no_unit }
   Scope { ..bare, route, range: declared.range }
 }
 

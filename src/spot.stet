@@ -78,11 +78,12 @@ fn Spot.inner(self, step: Step) -> Spot {
   Spot { routes: @routes, route: @route, range: @range, parent: self, step }
 }
 
-fn route_for(routes: Routes, declaration: Declaration?) -> read Route {
+// Without `inline`, a conversion takes twice as long.
+inline fn route_for(routes: Routes, declaration: Declaration?) -> read Route {
   from routes
 
   unit = declaration?.unit else return no_unit
-  routes.get(unit.name) else panic("the survey found every declared unit")
+  routes.get(unit) else panic("the survey found every declared unit")
 }
 
 pub fn Spot.report(self, take problem: ValueProblem) -> BadValue {

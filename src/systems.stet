@@ -3,8 +3,12 @@
 import ./catalog { Dimension }
 import ./declaration { Unit }
 
-// Says which unit the values of each dimension are in.
-pub type System { units: Map<Dimension, Text>, falls_back_to_declared: Bool }
+// Says which unit the values of each dimension are in, and those of some roles within it.
+pub type System {
+  units: Map<Dimension, Text>,
+  role_units: Map<Dimension, Map<Text, Text>> = Map(),
+  falls_back_to_declared: Bool,
+}
 
 // A system with just these units. A field of any other dimension is refused.
 pub fn System.of(units: [(Dimension, Str)]) -> System {
@@ -14,17 +18,33 @@ pub fn System.of(units: [(Dimension, Str)]) -> System {
   }
 }
 
-// Returns the same system, but with the unit `name` for one dimension.
+// Returns the same system, but with the unit `name` for one dimension. Its roles keep their units.
 pub fn System.using(self, take dimension: Dimension, name: Str) -> System {
   var system = copy self
   system.units[dimension] = name
   system
 }
 
+// Returns the same system, but with the unit `name` for the fields of one dimension that have
+// `role`.
+pub fn System.using_role(self, take dimension: Dimension, role: Str, name: Str) -> System {
+  var system = copy self
+  edit names = system.role_units.get_or_insert(dimension, Map())
+  names[role] = name
+  system
+}
+
+internal fn System.has_roles(self) -> Bool { not @role_units.is_empty() }
+
 // The unit that this system has for a field that's declared in `declared`.
 internal fn System.unit_for(self, declared: Unit) -> Unit? {
-  if @units.get(declared.dimension) is some(name) { return Unit { ..declared, name } }
-  if @falls_back_to_declared { declared } else { none }
+  dimension = declared.dimension
+  if @has_roles() and declared.role is some(role) and @role_units.get(dimension) is some(names) {
+    if names.get(role) is some(name) { return Unit { dimension, name } }
+  }
+
+  if @units.get(dimension) is some(name) { return Unit { dimension, name } }
+  if @falls_back_to_declared { Unit { dimension, name: declared.name } } else { none }
 }
 
 pub const as_declared = System { units: Map(), falls_back_to_declared: true }

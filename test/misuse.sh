@@ -85,6 +85,16 @@ refused 'between(0.0, F64.nan())' 'stopped with Requires'
 refused 'at_least(F64.nan())' 'stopped with Requires'
 refused 'at_most(F64.nan())' 'stopped with Requires'
 
+# A role needs a unit, and a field has only one.
+template='
+data Probe { depth: F64 }
+Probe is Measured { depth as HOLE }
+fn main() { units.check<Probe>() }'
+accepted 'unit(:length, "m").at_least(0.0).role("bore").at_most(1.0)'
+refused 'units.count.role("bore")' 'stopped with Requires'
+refused 'units.unitless.at_most(1.0).role("")' 'stopped with Requires'
+refused 'unit(:length, "m").role("bore").role("fine")' 'stopped with Requires'
+
 # A key has no way to declare a unit, so it can't be or hold a bare number.
 template='
 type Cents = Decimal(2)

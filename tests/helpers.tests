@@ -9,3 +9,9 @@ pub fn reported<T>(call: fn() -> T fails Failure) -> List<BadValue> {
 
   []
 }
+
+// The message that a call fails with.
+pub fn refusal<T>(call: fn() -> T fails Failure) -> Text {
+  _ = call() catch failure { return "{failure}" }
+  "accepted"
+}
