@@ -17,9 +17,10 @@ pub type FieldProblem =
   | unknown_unit(Text)
   | wrong_dimension(unit: Text, expected: Dimension, actual: Dimension)
   | not_in_system(Dimension)
-  | bad_factor(Text)           // The lookup's factor for this unit isn't positive and finite.
+  | bad_factor(Text)  // The lookup's factor for this unit isn't positive and finite.
   | too_far_apart(Text, Text)  // No F64 can hold the ratio of these two units.
-  | inside_untouched(Text)     // The field has a unit or a range, but is in this marked type.
+  | inside_untouched(Text)  // The field has a unit or a range, but is in this marked type.
+  | unknown_role(dimension: Dimension, role: Text)  // A system has roles there, but not this one.
 
 // The path has each index, as in `probes[2].depth`.
 pub data BadValue { path: Text, problem: ValueProblem }
@@ -61,6 +62,8 @@ FieldProblem is Shown {
       :bad_factor(name) => "the factor for {name} isn't positive and finite"
       :too_far_apart(one, other) => "the ratio of {one} to {other} is too large or too small"
       :inside_untouched(name) => "its declaration would be ignored, as {name} is marked Untouched"
+      :unknown_role(dimension, role) =>
+        "one of the systems has roles for {dimension}, but none called \"{role}\""
     }
   }
 }

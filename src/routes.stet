@@ -152,6 +152,11 @@ fn route(
       )
   }
 
+  if unit.role is some(role)
+      and (source.lacks_role(unit.dimension, role) or target.lacks_role(unit.dimension, role)) {
+    fail :unknown_role(dimension: unit.dimension, role: role)
+  }
+
   _ = factor(unit, edit answers, lookup)
   source_unit = source.unit_for(unit) else fail :not_in_system(unit.dimension)
   target_unit = target.unit_for(unit) else fail :not_in_system(unit.dimension)

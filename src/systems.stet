@@ -26,7 +26,7 @@ pub fn System.using(self, take dimension: Dimension, name: Str) -> System {
 }
 
 // Returns the same system, but with the unit `name` for the fields of one dimension that have
-// `role`.
+// `role`. It then refuses a field of that dimension that has a role which it hasn't been given.
 pub fn System.using_role(self, take dimension: Dimension, role: Str, name: Str) -> System {
   var system = copy self
   edit names = system.role_units.get_or_insert(dimension, Map())
@@ -36,11 +36,16 @@ pub fn System.using_role(self, take dimension: Dimension, role: Str, name: Str) 
 
 internal fn System.has_roles(self) -> Bool { not @role_units.is_empty() }
 
+// Whether the system has roles in a dimension, but not this one, which may be misspelt.
+internal fn System.lacks_role(self, dimension: Dimension, role: Str) -> Bool {
+  @has_roles() and @role_units.get(dimension) is some(names) and not names.has(role)
+}
+
 // The unit that this system has for a field that's declared in `declared`.
 internal fn System.unit_for(self, declared: Unit) -> Unit? {
   dimension = declared.dimension
   if @has_roles() and declared.role is some(role) and @role_units.get(dimension) is some(names) {
-    if names.get(role) is some(name) { return Unit { dimension, name } }
+    return Unit { dimension, name: try names.get(role) }
   }
 
   if @units.get(dimension) is some(name) { return Unit { dimension, name } }

@@ -1,6 +1,6 @@
 // Fields of one dimension that a system puts in different units.
 
-import units { Factor, Measured, System, as_declared, convert, si, unit, us_customary }
+import units { BadField, Factor, Measured, System, as_declared, convert, si, unit, us_customary }
 import ./helpers { refusal }
 import ./workshop { Hole, Shaft, shaft, shaft_a, shop, with_thou }
 
@@ -84,6 +84,35 @@ test "the same role in another dimension is a separate thing" {
     ..shaft_a,
     twist: F64(2).to_radians(),
   })
+}
+
+test "a misspelt role is refused in the source or the target, whatever the record holds" {
+  misspelt = us_customary.using_role(:length, "bore", "in").using_role(:length, "fien", "thou")
+  other = each(as_declared, si, shop, misspelt)
+  (from, to) = each((misspelt, other), (other, misspelt))
+  record = each(shaft_a, Shaft { ..shaft_a, holes: [] })
+  expect convert(record, from, to, with_thou) fails :bad_fields([
+    BadField { path: "holes[].wear", problem: :unknown_role(dimension: :length, role: "fine") },
+  ])
+
+  expect refusal(() => convert(record, from, to, with_thou))
+    == `holes[].wear: one of the systems has roles for length, but none called "fine"`
+}
+
+test "any role in a dimension refuses the other roles, but not a field that has none" {
+  system = each(as_declared, si).using_role(:length, "unused", "in")
+  expect convert(shaft_a, as_declared, system) fails :bad_fields([
+    BadField { path: "holes[].bore", problem: :unknown_role(dimension: :length, role: "bore") },
+    BadField { path: "holes[].wear", problem: :unknown_role(dimension: :length, role: "fine") },
+  ])
+}
+
+test "a missing role is named, even if the other system has no unit for the field" {
+  bores_only = System.of([]).using_role(:length, "bore", "in")
+  expect convert(shaft_a.holes[0], System.of([]), bores_only) fails :bad_fields([
+    BadField { path: "bore", problem: :not_in_system(:length) },
+    BadField { path: "wear", problem: :unknown_role(dimension: :length, role: "fine") },
+  ])
 }
 
 port Registry {
