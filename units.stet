@@ -5,6 +5,7 @@ pub module
 import ./src/catalog
 import ./src/declaration
 import ./src/failure
+import ./src/listing
 import ./src/measured
 import ./src/ranges
 import ./src/routes
@@ -30,6 +31,7 @@ pub type Dimension = catalog.Dimension
 pub type Factor = catalog.Factor
 pub type Range = ranges.Range
 pub type System = systems.System
+pub type FieldUnit = listing.FieldUnit
 pub type Failure = failure.Failure
 pub type BadField = failure.BadField
 pub type FieldProblem = failure.FieldProblem
@@ -67,6 +69,16 @@ pub fn check<T: Measured>(lookup: readonly fn(Str) -> Factor? = no_custom_units)
   claim if fails :missing_units(paths) { paths == undeclared }
 
   _ = routes.plan(measured.survey_of<T>, as_declared, as_declared, lookup)
+}
+
+// Lists the unit that each numeric field has in `system`. It fails as a conversion from the
+// declared units to that system would, if that would fail whatever the record held.
+pub fn list_units<T: Measured>(
+  system: System,
+  lookup: readonly fn(Str) -> Factor? = no_custom_units,
+) -> List<FieldUnit> fails Failure {
+  planned = routes.plan(measured.survey_of<T>, as_declared, system, lookup)
+  measured.survey_of<T>.declared.map(field => listing.entry(field, planned))
 }
 
 // Returns a record, whose numbers are in the system `from`, with its numbers in the system `to`.

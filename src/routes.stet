@@ -2,7 +2,7 @@
 
 import ./catalog { Factor }
 import ./conversion { Conversion }
-import ./declaration { Unit }
+import ./declaration { Declaration, Unit }
 import ./failure { BadField, Failure, FieldProblem }
 import ./survey { Survey }
 import ./systems { System }
@@ -30,6 +30,14 @@ pub fn Routes.get(self, unit: Unit) -> read Route? {
   from self
 
   if @goes_by_role(unit) { @by_role.get(unit) } else { @by_name.get(unit.name) }
+}
+
+// Without `inline`, a conversion takes twice as long.
+pub inline fn Routes.for_field(self, declaration: Declaration?) -> read Route {
+  from self
+
+  unit = declaration?.unit else return no_unit
+  @get(unit) else panic("the survey found every declared unit")
 }
 
 fn Routes.put(edit self, unit: Unit, take route: Route) {

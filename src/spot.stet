@@ -52,7 +52,7 @@ pub fn Spot.field(self, name: Str, declaration: Declaration?) -> Spot {
 
   Spot {
     routes: @routes,
-    route: route_for(@routes, declaration),
+    route: @routes.for_field(declaration),
     range: declaration?.range else Range {},
     parent: self,
     step: :field(name),
@@ -76,14 +76,6 @@ pub fn Spot.value(self, name: Str, index: Int, size: Int) -> Spot {
 
 fn Spot.inner(self, step: Step) -> Spot {
   Spot { routes: @routes, route: @route, range: @range, parent: self, step }
-}
-
-// Without `inline`, a conversion takes twice as long.
-inline fn route_for(routes: Routes, declaration: Declaration?) -> read Route {
-  from routes
-
-  unit = declaration?.unit else return no_unit
-  routes.get(unit) else panic("the survey found every declared unit")
 }
 
 pub fn Spot.report(self, take problem: ValueProblem) -> BadValue {
