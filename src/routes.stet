@@ -69,7 +69,7 @@ pub spec fn route_of(
 spec fn link_of(source: Unit, target: Unit, lookup: readonly fn(Str) -> Factor?) -> Conversion? {
   source_factor = try factor_of(source, lookup)
   target_factor = try factor_of(target, lookup)
-  if source.name == target.name {
+  if identical(Unit { ..source, role: target.role }, target) {
     :unchanged
   } else {
     conversion.between(source_factor, target_factor)
@@ -187,7 +187,7 @@ fn link(
   }
 
   source_factor = factor(source, edit answers, lookup)
-  if source.name == target.name { return :unchanged }
+  if source.name == target.name and source.dimension == target.dimension { return :unchanged }
   conversion.between(source_factor, factor(target, edit answers, lookup))
     else fail :too_far_apart(source.name, target.name)
 }

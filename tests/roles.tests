@@ -132,6 +132,16 @@ test "the lookup is asked about each name once, and not about an unused role's"
   expect Registry.find.calls.map(call => call.args.name) == ["m", "ft", "mm", "in", "thou", "deg"]
 }
 
+test "a role doesn't make a unit differ from itself, even one that can't be converted to any other" {
+  hole = shaft_a.holes[0]
+  system = each(as_declared, si.using_role(:length, "bore", "mm").using_role(:length, "fine", "mm"))
+  expect convert(hole, as_declared, system, _ => Factor {
+    dimension: :length,
+    times: 1e200,
+    over: 1e200,
+  }) == hole
+}
+
 type Positive = F64 where it > 0.0
 type Cut = plain | slot(width: F64, depth: F32)
 
