@@ -1,16 +1,18 @@
 // This file is only here for its proofs, and the package's users can't import it. Generic code is
 // proved for the types that it's given, so this gives it a record with each kind of member.
 
-part proofs/site
+part proofs/hole, proofs/site
 
 import ./src/declaration { Unit }
 import ./src/measured
 import ./src/promises { converts_to, is_outside }
 import ./src/ranges { Range }
-import ./src/routes { Route, Routes, no_unit, route_of }
+import ./src/routes { Route, Routes, link_of, no_unit, route_of }
 import ./src/scope { is_reported }
+import ./src/systems { name_in }
 import ./units {
-  BadValue, Factor, Failure, Measured, System, Untouched, as_declared, count, no_custom_units, unit,
+  BadValue, Factor, Failure, FieldUnit, Measured, System, Untouched, as_declared, count,
+  no_custom_units, unit,
 }
 
 pub data Probe { label: Text, is_live: Bool, depth: F64?, readings: List<F64?> }
@@ -232,6 +234,97 @@ fn keep_site_with(site: Site, lookup: readonly fn(Str) -> Factor?) -> Site fails
   }
 
   convert_numbers(site, as_declared, as_declared, lookup)
+}
+
+// These three fields declare the same unit, so only their roles tell them apart.
+pub data Hole { bore: F64, wear: F64?, depth: F64 }
+
+Hole is Measured {
+  bore as unit(:length, "mm").role("bore").between(25.4, 50.8)
+  wear as unit(:length, "mm").role("fine")
+  depth as unit(:length, "mm")
+}
+
+const bores = Range { low: 25.4, high: 50.8 }
+
+// The route of a field that's declared in mm, from one entry's unit to another's. It doesn't ask
+// any system.
+spec fn listed_route(
+  from: FieldUnit,
+  to: FieldUnit,
+  lookup: readonly fn(Str) -> Factor?,
+) -> Route? {
+  target = Unit { dimension: :length, name: try to.unit }
+  Route {
+    target_unit: target.name,
+    for_values: try link_of(Unit { dimension: :length, name: try from.unit }, target, lookup),
+    for_range: try link_of(Unit { dimension: :length, name: "mm" }, target, lookup),
+  }
+}
+
+// Each number was read in the unit that one list gives, and left in the one that the other gives.
+spec fn follows_lists(
+  a: Hole,
+  b: Hole,
+  from: [FieldUnit],
+  to: [FieldUnit],
+  lookup: readonly fn(Str) -> Factor?,
+) -> Bool {
+  from.size == 3
+    and to.size == 3
+    and listed_route(from[0], to[0], lookup) is some(for_bore)
+    and listed_route(from[1], to[1], lookup) is some(for_wear)
+    and listed_route(from[2], to[2], lookup) is some(for_depth)
+    and converts_to(a.bore, b.bore, for_bore, bores)
+    and is_optional_converted(a.wear, b.wear, for_wear, Range {})
+    and converts_to(a.depth, b.depth, for_depth, Range {})
+}
+
+pub fn convert_hole(hole: Hole, from: System, to: System, factors: Map<Text, Factor>) -> Hole
+    fails Failure {
+  convert_hole_with(hole, from, to, name => factors.get(name))
+}
+
+fn convert_hole_with(
+  hole: Hole,
+  from: System,
+  to: System,
+  lookup: readonly fn(Str) -> Factor?,
+) -> Hole fails Failure {
+  claim if succeeds
+      and units.list_units<Hole>(from, lookup) returns before
+      and units.list_units<Hole>(to, lookup) returns after {
+    follows_lists(hole, result, before, after, lookup)
+      and (before[0].unit != after[0].unit or identical(result.bore, hole.bore))
+      and (before[1].unit != after[1].unit or identical(result.wear, hole.wear))
+      and (before[2].unit != after[2].unit or identical(result.depth, hole.depth))
+  }
+
+  converted = units.convert(hole, from, to, lookup)
+  proof if routes.plan(measured.survey_of<Hole>, from, to, lookup) returns planned
+      and units.list_units<Hole>(from, lookup) returns before
+      and units.list_units<Hole>(to, lookup) returns after {
+    hole_follows_lists(hole, converted, planned, before, after, from, to, lookup)
+  }
+
+  converted
+}
+
+pub fn list_hole(system: System) -> List<FieldUnit> fails Failure {
+  claim if succeeds { result.map(entry => entry.path) == ["bore", "wear", "depth"] }
+
+  units.list_units<Hole>(system)
+}
+
+// Whatever the slip in spelling "fine", the wear is never put in some other unit.
+pub fn convert_misspelt(hole: Hole, role: Str, other: System, is_source: Bool) -> Hole
+    fails Failure {
+  require role != "fine"
+
+  claim fails
+
+  system = units.us_customary.using_role(:length, "bore", "in").using_role(:length, role, "um")
+  if is_source { units.convert(hole, system, other) } else { units.convert(hole, other, system) }
 }
 
 pub type Hundredths = Decimal(2)

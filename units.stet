@@ -77,6 +77,17 @@ pub fn list_units<T: Measured>(
   system: System,
   lookup: readonly fn(Str) -> Factor? = no_custom_units,
 ) -> List<FieldUnit> fails Failure {
+  spec survey = measured.survey_of<T>
+
+  claim succeeds == (routes.plan(survey, as_declared, system, lookup) returns _)
+  claim (fails :missing_units(_)) == (survey.undeclared.size > 0)
+  claim if fails :missing_units(paths) { paths == survey.undeclared }
+  claim if succeeds {
+    result.size == survey.declared.size and every i in 0..result.size {
+      listing.describes(result[i], survey.declared[i], system, lookup)
+    }
+  }
+
   planned = routes.plan(measured.survey_of<T>, as_declared, system, lookup)
   measured.survey_of<T>.declared.map(field => listing.entry(field, planned))
 }

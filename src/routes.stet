@@ -66,7 +66,11 @@ pub spec fn route_of(
   }
 }
 
-spec fn link_of(source: Unit, target: Unit, lookup: readonly fn(Str) -> Factor?) -> Conversion? {
+pub spec fn link_of(
+  source: Unit,
+  target: Unit,
+  lookup: readonly fn(Str) -> Factor?,
+) -> Conversion? {
   source_factor = try factor_of(source, lookup)
   target_factor = try factor_of(target, lookup)
   if identical(Unit { ..source, role: target.role }, target) {

@@ -20,6 +20,11 @@ pub fn System.of(units: [(Dimension, Str)]) -> System {
 
 // Returns the same system, but with the unit `name` for one dimension. Its roles keep their units.
 pub fn System.using(self, take dimension: Dimension, name: Str) -> System {
+  claim every field: Unit {
+    is_moved = field.dimension == dimension and not @goes_by_role(field)
+    name_in(result, field) == if is_moved { some(name) } else { name_in(self, field) }
+  }
+
   var system = copy self
   system.units[dimension] = name
   system
@@ -28,10 +33,27 @@ pub fn System.using(self, take dimension: Dimension, name: Str) -> System {
 // Returns the same system, but with the unit `name` for the fields of one dimension that have
 // `role`. It then refuses a field of that dimension that has a role which it hasn't been given.
 pub fn System.using_role(self, take dimension: Dimension, role: Str, name: Str) -> System {
+  claim every field: Unit {
+    if field.dimension != dimension or field.role is none {
+      name_in(result, field) == name_in(self, field)
+    } else if field.role == role {
+      name_in(result, field) == name
+    } else {
+      name_in(result, field) == if @goes_by_role(field) { name_in(self, field) } else { none }
+    }
+  }
+
   var system = copy self
   edit names = system.role_units.get_or_insert(dimension, Map())
   names[role] = name
   system
+}
+
+pub spec fn name_in(system: System, field: Unit) -> Text? { system.unit_for(field)?.name }
+
+// Whether only the system's roles can give this field a unit.
+spec fn System.goes_by_role(self, field: Unit) -> Bool {
+  field.role is not none and @role_units.has(field.dimension)
 }
 
 internal fn System.has_roles(self) -> Bool { not @role_units.is_empty() }

@@ -25,7 +25,8 @@ record() {
   echo "} where b1 <= F64(d1)"
   echo "$1 is Measured {"
   numbered "$2" '  bN as unit(:length, "m").between(0.0, N.0), cN as unit(:temperature, "degC")'
-  numbered "$2" '  dN as count, eN as unit(:mass, "g"), fN as unit(:length, "ft"), gN as count'
+  numbered "$2" '  dN as count, eN as unit(:mass, "g"), fN as unit(:length, "ft").role("fN")'
+  numbered "$2" '  gN as count'
   echo "}"
 }
 
@@ -71,6 +72,8 @@ fn in_feet(wide: Wide) -> Wide fails units.Failure {
 fn main() {
   for wide in List<Wide>() { Console.print(in_feet(wide).a1) }
   Console.print("{units.convert(List<(Narrow, Tree)>(), units.si, units.us_customary).size}")
+  Console.print("{units.list_units<Wide>(units.si, logged)}")
+  Console.print("{units.list_units<(Narrow, Tree)>(units.si.using_role(:length, "f1", "mm"))}")
 }
 END
 
