@@ -32,8 +32,7 @@ pub fn Routes.get(self, unit: Unit) -> read Route? {
   if @goes_by_role(unit) { @by_role.get(unit) } else { @by_name.get(unit.name) }
 }
 
-// Without `inline`, a conversion takes twice as long.
-pub inline fn Routes.for_field(self, declaration: Declaration?) -> read Route {
+pub fn Routes.for_field(self, declaration: Declaration?) -> read Route {
   from self
 
   unit = declaration?.unit else return no_unit

@@ -1,5 +1,6 @@
-// What the claims about a whole record know at each place inside it. No running code is shared with
-// Spot, which does the same job for the walk. The `opaque`s keep proofs about wide records small.
+// What the claims about a whole record know at each place inside it. Spot does the same job for the
+// walk, and the only running code that they share is `Routes.get`, whose answers `plan` claims. The
+// `opaque`s keep proofs about wide records small.
 
 import ./declaration { Declaration }
 import ./failure { BadValue }

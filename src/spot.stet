@@ -46,7 +46,8 @@ pub fn root(routes: Routes) -> Spot {
   Spot { routes, route: no_unit, range: Range {}, parent: none, step: :root }
 }
 
-pub fn Spot.field(self, name: Str, declaration: Declaration?) -> Spot {
+// Without `inline`, a conversion takes up to twice as long.
+pub inline fn Spot.field(self, name: Str, declaration: Declaration?) -> Spot {
   claim identical(result.scope(), @scope().field(name, declaration))
   claim if @is_still() { result.is_still() }
 
