@@ -1,19 +1,21 @@
 # Notes
 
 ## Open questions about the spec
-There are none.
+- **Should places round a record that's converted into the system that it's already in?** The ticket on places rounds each measurement, but SPEC.md and rule 3 promise an equal record. For now rule 3 wins: if `from` equals `to`, nothing is rounded.
+- **What if rounding would take a value out of its range?** 50 mm, in a field of at most 50 mm, is 1.9685 in, and the nearest tenth is 2.0. By rule 5, the 50 can't be reported, and the 2.0 can't go unreported. For now it's rounded the other way, to 1.9. A range that has no number with so few places gets more of them, as below.
 
 ## Rules that must always hold
-1. A converted number measures the same amount as before.
+1. A converted number measures the same amount as before. If I ask for places, it's less than one of its last places from that amount, apart from the error of any conversion.
 2. My text, flags and counts, the lengths of my arrays and the presence of my optional members are the same after conversion as before.
-3. Converting my record into the system that it's already in gives me an equal record.
+3. Converting my record into the system that it's already in gives me an equal record, even if I ask for places.
 4. If any numeric field has no declaration, nothing is converted, and I'm told the paths of exactly those fields.
-5. A value outside its field's range is reported with its path, and one inside it is never reported, whatever the units.
-6. A number that its field can't hold after conversion is reported, and never cut to fit.
+5. A value outside its field's range is reported with its path, and one inside it is never reported, whatever the units and the places. Rounding never takes a value out of its range.
+6. A number that its field can't hold after conversion is reported, and never cut to fit. It's only rounded if I ask for places.
 7. If my record converts, no field that declares a unit was left in the old system, and no declared range went unchecked, in any type that the package can look inside.
 8. The unit that the list gives for a field is the one that a conversion to that system leaves its numbers in, and that a conversion from that system reads them in.
 9. Each of these rules holds whether or not my fields and systems have roles.
 10. Systems without roles give the same answers, as fast, whether or not my fields have roles.
+11. A conversion that isn't given places rounds nothing, and is no slower for their being on offer.
 
 ## Other rules
 - A range is written in its field's declared unit, and is converted with the value. So 0 to 100 m allows 300 ft, and a report gives the value and the range in feet, or whatever that field's own target unit is. The list of units gives the same range.
@@ -24,11 +26,14 @@ There are none.
 - A range includes both of its ends. One whose ends are backwards or NaN stops the build.
 - Conversions are done in F64, and are right to about 14 digits. A converted value that misses an end of its range by less than that (about 7 digits for an F32) is accepted, and comes out as that end if its unit changes. For a scale with an offset, such as a temperature, those digits count from the furthest zero of the scales involved. Each zero is itself right to about 15 digits of its distance from the base unit's, and two that agree that closely are the same zero. There's no margin for an F64, an integer or a Decimal whose declared, source and target units are the same, or that has no unit.
 - A finite end of a range keeps out the infinities in every unit, and one that keeps out zero still does after a change of scale.
-- A number whose own unit doesn't change is never altered, whatever happens to others of its dimension.
-- A float's field can't hold a converted value that's so near zero that it would lose digits: under about 2e-308 for an F64, and 1e-38 for an F32. Zero itself is fine.
+- Without places, a number whose own unit doesn't change is never altered, whatever happens to others of its dimension. With places, it's rounded like any other measurement, unless the two systems are equal.
+- A float's field can't hold a converted value that's so near zero that it would lose digits: under about 2e-308 for an F64, and 1e-38 for an F32. Zero itself is fine. With places such a value is rounded, unless it's under 2e-308 and its range leaves out zero or other values on its side that are so small.
 - NaN and the infinities pass through a field that has no range. NaN is outside every range.
-- An integer or a Decimal that has more than about 13 digits, before or after a change of unit, is reported, since its last digit couldn't be trusted.
-- A type's own `where` applies to the bare converted number, and isn't converted as a declared range is. A value that breaks it is reported with its path, unless a value inside it was reported already.
+- An integer or a Decimal that has more than about 13 digits, before or after a change of unit, is reported, since its last digit couldn't be trusted. With places, digits are only counted down to the place that it's rounded to.
+- A range is checked before rounding, so a value outside it is reported even if it would round into it.
+- If the nearest rounded number is outside the range, the one on the value's other side is used. If both are, the value gets the fewest extra places that keep it inside, up to its field's own, or 9 for a float. Failing that, it's converted as it would be without places.
+- A number counts as half way if it's within the margin that the end of a range has after a change of unit, so about 14 digits, or 7 for an F32. It also has to be within a tenth of a place of half way, or else every long number would count. A Decimal whose unit doesn't change is rounded exactly, however long it is.
+- A type's own `where` applies to the bare converted number, after any rounding, and isn't converted as a declared range is. A value that breaks it is reported with its path, unless a value inside it was reported already.
 - In a system, a field is in the unit for its dimension and role, if there is one. Otherwise it's in its dimension's unit, so a field that's declared in mm becomes metres in `si`. A field that the system has neither for is refused, unless the system was made from `as_declared`.
 - A role is any text, even an empty one, and is matched exactly. One on a count or a pure number stops the build, and so does a second role on one field.
 - Once a system has any role in a dimension, it refuses each field of that dimension whose role it doesn't have. That goes for a system made from `as_declared`, and for one whose only role is used by no field. A field with no role isn't refused for this. A field that has other problems too is told about its role.
