@@ -11,7 +11,7 @@ import ./src/routes { Route, Routes, link_of, no_unit, route_of }
 import ./src/scope { is_reported }
 import ./src/systems { name_in }
 import ./units {
-  BadValue, Factor, Failure, FieldUnit, Measured, System, Untouched, as_declared, count,
+  BadValue, Factor, Failure, FieldUnit, Measured, Places, System, Untouched, as_declared, count,
   no_custom_units, unit,
 }
 
@@ -73,8 +73,13 @@ spec fn is_probe_in_range(probe: Probe) -> Bool {
     }
 }
 
-pub fn convert_site(site: Site, from: System, to: System, factors: Map<Text, Factor>) -> Site
-    fails Failure {
+pub fn convert_site(
+  site: Site,
+  from: System,
+  to: System,
+  factors: Map<Text, Factor>,
+  places: Places?,
+) -> Site fails Failure {
   claim never (fails :missing_units(_))
   claim if succeeds { result.name == site.name and result.gauge.0 == site.gauge.0 }
   claim if succeeds { result.visits == site.visits }
@@ -90,19 +95,24 @@ pub fn convert_site(site: Site, from: System, to: System, factors: Map<Text, Fac
       and every i in 0..site.probes.size { are_alike(site.probes[i], result.probes[i]) }
   }
 
-  convert_numbers(site, from, to, name => factors.get(name))
+  convert_numbers(site, from, to, name => factors.get(name), places)
 }
 
 // The routes of Site's units from one system to another.
 spec data SiteRoutes { mm: Route, celsius: Route, inch: Route, gram: Route, kilopascal: Route }
 
-spec fn site_routes(from: System, to: System, lookup: readonly fn(Str) -> Factor?) -> SiteRoutes? {
+spec fn site_routes(
+  from: System,
+  to: System,
+  lookup: readonly fn(Str) -> Factor?,
+  places: Places?,
+) -> SiteRoutes? {
   SiteRoutes {
-    mm: try route_of(Unit { dimension: :length, name: "mm" }, from, to, lookup),
-    celsius: try route_of(Unit { dimension: :temperature, name: "degC" }, from, to, lookup),
-    inch: try route_of(Unit { dimension: :length, name: "in" }, from, to, lookup),
-    gram: try route_of(Unit { dimension: :mass, name: "g" }, from, to, lookup),
-    kilopascal: try route_of(Unit { dimension: :pressure, name: "kPa" }, from, to, lookup),
+    mm: try route_of(Unit { dimension: :length, name: "mm" }, from, to, lookup, places),
+    celsius: try route_of(Unit { dimension: :temperature, name: "degC" }, from, to, lookup, places),
+    inch: try route_of(Unit { dimension: :length, name: "in" }, from, to, lookup, places),
+    gram: try route_of(Unit { dimension: :mass, name: "g" }, from, to, lookup, places),
+    kilopascal: try route_of(Unit { dimension: :pressure, name: "kPa" }, from, to, lookup, places),
   }
 }
 
@@ -179,20 +189,21 @@ fn convert_numbers(
   from: System,
   to: System,
   lookup: readonly fn(Str) -> Factor?,
+  places: Places?,
 ) -> Site fails Failure {
   claim if succeeds {
-    site_routes(from, to, lookup) is some(via) and is_converted(site, result, via)
+    site_routes(from, to, lookup, places) is some(via) and is_converted(site, result, via)
   }
 
   claim if succeeds and identical(to, as_declared) { is_in_range(result) }
-  claim if fails and site_routes(from, to, lookup) is some(via) {
+  claim if fails and site_routes(from, to, lookup, places) is some(via) {
     fails :bad_values(bad) and are_reported(site, via, bad)
   }
 
-  converted = units.convert(site, from, to, lookup) catch failure {
-    proof if routes.plan(measured.survey_of<Site>, from, to, lookup) returns planned {
-      has_site_routes(planned, from, to, lookup)
-      if site_routes(from, to, lookup) is some(via) and failure is :bad_values(bad) {
+  converted = units.convert(site, from, to, lookup, places) catch failure {
+    proof if routes.plan(measured.survey_of<Site>, from, to, lookup, places) returns planned {
+      has_site_routes(planned, from, to, lookup, places)
+      if site_routes(from, to, lookup, places) is some(via) and failure is :bad_values(bad) {
         site_is_reported(site, planned, via, bad)
       }
     }
@@ -200,9 +211,9 @@ fn convert_numbers(
     fail failure
   }
 
-  proof if routes.plan(measured.survey_of<Site>, from, to, lookup) returns planned {
-    has_site_routes(planned, from, to, lookup)
-    if site_routes(from, to, lookup) is some(via) {
+  proof if routes.plan(measured.survey_of<Site>, from, to, lookup, places) returns planned {
+    has_site_routes(planned, from, to, lookup, places)
+    if site_routes(from, to, lookup, places) is some(via) {
       site_is_converted(site, converted, planned, via)
       if identical(to, as_declared) { site_ends_in_range(site, converted, via) }
     }
@@ -212,28 +223,35 @@ fn convert_numbers(
 }
 
 // Unlike the claims above, this one can't be met by refusing every site.
-pub fn keep_site(site: Site) -> Site fails Failure {
+pub fn keep_site(site: Site, places: Places?) -> Site fails Failure {
   claim succeeds == is_in_range(site)
   claim if succeeds { identical(result, site) }
 
-  keep_site_with(site, no_custom_units)
+  keep_site_with(site, no_custom_units, places)
 }
 
-fn keep_site_with(site: Site, lookup: readonly fn(Str) -> Factor?) -> Site fails Failure {
-  claim if site_routes(as_declared, as_declared, lookup) is not none {
+fn keep_site_with(site: Site, lookup: readonly fn(Str) -> Factor?, places: Places?) -> Site
+    fails Failure {
+  claim if site_routes(as_declared, as_declared, lookup, places) is not none {
     succeeds == is_in_range(site)
   }
 
   claim if succeeds { identical(result, site) }
 
-  proof if routes.plan(measured.survey_of<Site>, as_declared, as_declared, lookup) returns planned {
-    has_site_routes(planned, as_declared, as_declared, lookup)
-    if site_routes(as_declared, as_declared, lookup) is some(via) and is_in_range(site) {
+  proof if routes.plan(
+    measured.survey_of<Site>,
+    as_declared,
+    as_declared,
+    lookup,
+    places,
+  ) returns planned {
+    has_site_routes(planned, as_declared, as_declared, lookup, places)
+    if site_routes(as_declared, as_declared, lookup, places) is some(via) and is_in_range(site) {
       site_has_no_stray(site, planned, via)
     }
   }
 
-  convert_numbers(site, as_declared, as_declared, lookup)
+  convert_numbers(site, as_declared, as_declared, lookup, places)
 }
 
 // These three fields declare the same unit, so only their roles tell them apart.
@@ -344,10 +362,11 @@ Widths is Measured {
   decimal as unit(:length, "ft")
 }
 
-pub fn convert_widths(widths: Widths, from: System, to: System) -> Widths fails Failure {
+pub fn convert_widths(widths: Widths, from: System, to: System, places: Places?) -> Widths
+    fails Failure {
   claim if succeeds and identical(from, to) { identical(result, widths) }
 
-  units.convert(widths, from, to)
+  units.convert(widths, from, to, places: places)
 }
 
 pub data Draft { title: Text, width: F64, height: F64?, copies: List<Int>, probe: Probe }

@@ -8,6 +8,7 @@ import ./src/failure
 import ./src/listing
 import ./src/measured
 import ./src/ranges
+import ./src/rounding
 import ./src/routes
 import ./src/scope
 import ./src/spot
@@ -30,6 +31,7 @@ pub type Declaration = declaration.Declaration
 pub type Dimension = catalog.Dimension
 pub type Factor = catalog.Factor
 pub type Range = ranges.Range
+pub type Places = rounding.Places
 pub type System = systems.System
 pub type FieldUnit = listing.FieldUnit
 pub type Failure = failure.Failure
@@ -95,11 +97,13 @@ pub fn list_units<T: Measured>(
 // Returns a record, whose numbers are in the system `from`, with its numbers in the system `to`.
 // A record doesn't remember which system it's in, so `from` has no default that could be wrong.
 // `lookup` defines units of the caller's own, and returns none for any other name.
+// `places`, from 0 to 9, rounds each measurement in the result, unless `from` and `to` are equal.
 pub fn convert<T: Measured>(
   record: T,
   from: System,
   to: System,
   lookup: readonly fn(Str) -> Factor? = no_custom_units,
+  places: Places? = none,
 ) -> T fails Failure {
   spec survey = measured.survey_of<T>
   spec undeclared = survey.undeclared
@@ -107,10 +111,10 @@ pub fn convert<T: Measured>(
   claim (fails :missing_units(_)) == (undeclared.size > 0)
   claim if fails :missing_units(paths) { paths == undeclared and measured.convert never called }
   claim if succeeds and identical(from, to) { identical(result, record) }
-  claim if succeeds { routes.plan(survey, from, to, lookup) returns _ }
+  claim if succeeds { routes.plan(survey, from, to, lookup, places) returns _ }
 
   // Each number is converted by its own field's unit and range, or else is reported with its path.
-  claim if routes.plan(survey, from, to, lookup) returns planned
+  claim if routes.plan(survey, from, to, lookup, places) returns planned
       and not measured.is_wide(record, scope.root(planned)) {
     if succeeds {
       measured.is_conversion(record, result, scope.root(planned))
@@ -120,11 +124,11 @@ pub fn convert<T: Measured>(
   }
 
   // A record that's in range is never refused by its own system.
-  claim if routes.plan(survey, from, to, lookup) returns planned
+  claim if routes.plan(survey, from, to, lookup, places) returns planned
       and not measured.is_wide(record, scope.root(planned)) {
     if identical(from, to) and measured.is_in_range(record, scope.root(planned)) { succeeds }
   }
 
-  planned = routes.plan(measured.survey_of<T>, from, to, lookup)
+  planned = routes.plan(measured.survey_of<T>, from, to, lookup, places)
   measured.convert(record, spot.root(planned))
 }

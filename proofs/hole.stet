@@ -46,5 +46,5 @@ proof fn route_is_listed(
   require declared.dimension == :length, declared.name == "mm"
   require before.unit == name_in(from, declared), after.unit == name_in(to, declared)
 
-  claim identical(listed_route(before, after, lookup), route_of(declared, from, to, lookup))
+  claim identical(listed_route(before, after, lookup), route_of(declared, from, to, lookup, none))
 }

@@ -15,11 +15,12 @@ proof fn has_site_routes(
   from: System,
   to: System,
   lookup: readonly fn(Str) -> Factor?,
+  places: Places?,
 ) {
-  require routes.plan(measured.survey_of<Site>, from, to, lookup) returns found
+  require routes.plan(measured.survey_of<Site>, from, to, lookup, places) returns found
     and identical(found, planned)
 
-  claim site_routes(from, to, lookup) is some(via) and agrees(planned, via)
+  claim site_routes(from, to, lookup, places) is some(via) and agrees(planned, via)
 }
 
 proof fn site_is_converted(a: Site, b: Site, planned: Routes, via: SiteRoutes) {

@@ -26,7 +26,7 @@ pub spec fn describes(
 ) -> Bool {
   declared = field.declaration
   found = if declared.unit is some(unit) {
-    routes.route_of(unit, systems.as_declared, system, lookup)
+    routes.route_of(unit, systems.as_declared, system, lookup, none)
   } else {
     some(routes.no_unit)
   }

@@ -4,6 +4,7 @@ import ./conversion { is_normal }
 import ./failure { ValueProblem }
 import ./promises
 import ./ranges { Range, Slack }
+import ./rounding { FieldPlaces, Places }
 import ./routes { Route }
 
 // A float rounds a value by up to a fraction of it. An integer or a Decimal goes in exact steps.
@@ -13,6 +14,9 @@ pub trait Numeric: Plain {
   precision() -> Precision uses nothing { :steps(1.0) }
   is_integer() -> Bool uses nothing { true }
   to_float(self) -> F64 uses nothing
+
+  // The most places that a number of this type is rounded to.
+  max_places() -> FieldPlaces uses nothing { 0 }
 
   // 1 if the number is above its float, and -1 if it's below. It's 0 unless the number has more
   // digits than an F64 can hold.
@@ -39,6 +43,10 @@ pub fn convert<N: Numeric>(number: N, route: Route, declared: Range) -> N fails 
       and unit == route.target_unit
   }
 
+  if route.places is some(places) and rounded(number, route, declared, places) is some(stored) {
+    return stored
+  }
+
   value = number.to_float()
   converted = route.for_values.apply(value)
   if not is_normal(converted) and route.for_values.loses(value) { fail :does_not_fit(converted) }
@@ -53,6 +61,31 @@ pub fn convert<N: Numeric>(number: N, route: Route, declared: Range) -> N fails 
     margin = slack.at(admitted)
     if not (slack.at(value) <= step / 10.0 and margin <= step / 10.0) { fail :too_many_digits }
     if not ((stored.to_float() - admitted).abs() <= margin) { fail :does_not_fit(converted) }
+  }
+
+  stored
+}
+
+// Returns none if the number has to be converted as it would be without places.
+fn rounded<N: Numeric>(number: N, route: Route, declared: Range, asked: Places) -> N?
+    fails ValueProblem {
+  value = number.to_float()
+  converted = route.for_values.apply(value)
+  if not converted.is_finite() or route.for_values.loses(value) { return none }
+
+  admitted = admit(number, converted, route, declared)
+  places = min(Int(asked), N.max_places())
+
+  // Even in an unchanged unit, a float such as 2.675 is only near the half that it stands for.
+  slack = Slack {
+    ..slack_for(route, N.precision()),
+    fraction: storage_error(N.precision()) + conversion_error,
+  }
+
+  margin = slack.at(admitted)
+  stored = N.nearest(rounding.round(admitted, places, margin)) else fail :does_not_fit(converted)
+  if N.precision() is :steps(_) and max(slack.at(value), margin) > rounding.step(places) / 10.0 {
+    fail :too_many_digits
   }
 
   stored
@@ -85,10 +118,14 @@ const conversion_error = 1e-14
 // A zero such as 273.15 is rounded when it's written, and again when it's joined with another.
 const zero_error = 2e-15
 
+fn storage_error(precision: Precision) -> F64 {
+  if precision is :rounds(fraction) { fraction } else { 0.0 }
+}
+
 fn slack_for(route: Route, precision: Precision) -> Slack {
-  storage_error = if precision is :rounds(fraction) { fraction } else { 0.0 }
+  storage = storage_error(precision)
   Slack {
-    fraction: if route.is_exact() { storage_error } else { storage_error + conversion_error },
+    fraction: if route.is_exact() { storage } else { storage + conversion_error },
     offset: route.for_values.apply(0.0).abs() + route.for_range.apply(0.0).abs(),
     extra: zero_error * (route.for_values.shared() + route.for_range.shared()),
   }
@@ -98,6 +135,7 @@ F64 is Numeric {
   fn precision() -> Precision { :rounds(0.0) }
   fn is_integer() -> Bool { false }
   fn to_float(self) -> F64 { self }
+  fn max_places() -> FieldPlaces { 9 }
   fn nearest(value: F64) -> F64? { value }
 }
 
@@ -105,6 +143,7 @@ F32 is Numeric {
   fn precision() -> Precision { :rounds(6e-8) }
   fn is_integer() -> Bool { false }
   fn to_float(self) -> F64 { F64(self) }
+  fn max_places() -> FieldPlaces { 9 }
 
   fn nearest(value: F64) -> F32? {
     if 0.0 < value.abs() < F64(F32.smallest_normal()) { return none }
@@ -117,6 +156,7 @@ every Decimal is Numeric {
   fn precision() -> Precision { :steps(F64(Self.units(1))) }
   fn is_integer() -> Bool { false }
   fn to_float(self) -> F64 { F64(self) }
+  fn max_places() -> FieldPlaces { Self.places }
   fn nearest(value: F64) -> Self? { Self.from_float(value, :half_even) }
 
   // A float stands for the digits that it prints as, so a range's 0.1 is exactly one tenth.

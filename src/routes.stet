@@ -4,11 +4,20 @@ import ./catalog { Factor }
 import ./conversion { Conversion }
 import ./declaration { Declaration, Unit }
 import ./failure { BadField, Failure, FieldProblem }
+import ./rounding { Places }
 import ./survey { Survey }
 import ./systems { System }
 
 // Values come from the source system's unit, but a range always comes from the declared one.
-pub data Route { target_unit: Text, for_values: Conversion, for_range: Conversion }
+pub data Route {
+  target_unit: Text,
+  for_values: Conversion,
+  for_range: Conversion,
+  places: Places? = none,
+}
+
+// Whether values are neither converted nor rounded.
+pub spec fn Route.is_still(self) -> Bool { @for_values is :unchanged and @places is none }
 
 // Whether a value can be compared with its range without converting either.
 pub fn Route.is_exact(self) -> Bool { @for_values is :unchanged and @for_range is :unchanged }
@@ -44,8 +53,8 @@ fn Routes.put(edit self, unit: Unit, take route: Route) {
 }
 
 pub spec fn change_nothing(routes: Routes) -> Bool {
-  (every _, route in routes.by_name { route.for_values is :unchanged })
-    and every _, route in routes.by_role { route.for_values is :unchanged }
+  (every _, route in routes.by_name { route.is_still() })
+    and every _, route in routes.by_role { route.is_still() }
 }
 
 // A unit's route, or none if it has none. These three ask the lookup afresh each time, so the
@@ -55,6 +64,7 @@ pub spec fn route_of(
   source: System,
   target: System,
   lookup: readonly fn(Str) -> Factor?,
+  places: Places?,
 ) -> Route? {
   source_unit = try source.unit_for(unit)
   target_unit = try target.unit_for(unit)
@@ -62,6 +72,7 @@ pub spec fn route_of(
     target_unit: target_unit.name,
     for_values: try link_of(source_unit, target_unit, lookup),
     for_range: try link_of(unit, target_unit, lookup),
+    places: if source == target { none } else { places },
   }
 }
 
@@ -89,22 +100,28 @@ pub fn plan(
   source: System,
   target: System,
   lookup: readonly fn(Str) -> Factor?,
+  places: Places? = none,
 ) -> Routes fails Failure {
   claim if succeeds and identical(source, target) { change_nothing(result) }
   claim succeeds
     == (found.undeclared.is_empty() and found.flawed.is_empty() and every field in found.declared {
-      if field.declaration.unit is some(unit) { route_of(unit, source, target, lookup) is not none }
+      if field.declaration.unit is some(unit) {
+        route_of(unit, source, target, lookup, places) is not none
+      }
     })
 
   claim if succeeds {
     every field in found.declared {
       if field.declaration.unit is some(unit) {
-        identical(result.get(unit), route_of(unit, source, target, lookup))
+        identical(result.get(unit), route_of(unit, source, target, lookup, places))
       }
     }
   }
 
   if not found.undeclared.is_empty() { fail :missing_units(found.undeclared) }
+
+  // A record that's converted into its own system has to come back equal, so it isn't rounded.
+  rounds_to = if places is not none and source != target { places } else { none }
 
   var answers = Answers(), bad = copy found.flawed
   var routes = Routes { has_roles: source.has_roles() or target.has_roles() }
@@ -116,13 +133,13 @@ pub fn plan(
     invariant bad.is_empty()
       == (found.flawed.is_empty() and every earlier in found.declared[..done] {
         if earlier.declaration.unit is some(unit) {
-          route_of(unit, source, target, lookup) is not none
+          route_of(unit, source, target, lookup, places) is not none
         }
       })
 
     invariant every earlier in found.declared[..done] {
       if earlier.declaration.unit is some(unit)
-          and route_of(unit, source, target, lookup) is some(expected) {
+          and route_of(unit, source, target, lookup, places) is some(expected) {
         identical(routes.get(unit), some(expected))
       }
     }
@@ -133,7 +150,7 @@ pub fn plan(
       continue
     }
 
-    routes.put(unit, planned)
+    routes.put(unit, Route { ..planned, places: rounds_to })
   }
 
   if not bad.is_empty() { fail :bad_fields(bad) }
@@ -158,7 +175,7 @@ fn route(
   claim if are_current(old answers, lookup) {
     are_current(answers, lookup)
       and identical(
-        route_of(unit, source, target, lookup),
+        route_of(unit, source, target, lookup, none),
         if succeeds { some(result) } else { none },
       )
   }

@@ -18,11 +18,11 @@ pub type Spot {
 
 type Step = root | field(Str) | position(Int) | item(Int) | key(Str)
 
-// Whether every number at this spot, or inside it, stays in the unit that it's in.
+// Whether every number at this spot, or inside it, stays as it is.
 pub spec fn Spot.is_still(self) -> Bool {
   opaque
 
-  @route.for_values is :unchanged and change_nothing(@routes)
+  @route.is_still() and change_nothing(@routes)
 }
 
 pub spec fn Spot.scope(self) -> Scope {

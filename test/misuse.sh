@@ -95,6 +95,18 @@ refused 'units.count.role("bore")' 'stopped with Requires'
 refused 'units.unitless.at_most(1.0).role("")' 'stopped with Requires'
 refused 'unit(:length, "m").role("bore").role("fine")' 'stopped with Requires'
 
+# Places are from 0 to 9, and a number that's only known later has to be checked first.
+template='
+data Probe { depth: F64 }
+Probe is Measured { depth as unit(:length, "m") }
+fn main() { _ = units.convert(Probe { depth: 1.0 }, units.si, units.us_customary, places: HOLE) }'
+accepted '0'
+accepted '9'
+accepted 'units.Places.of(Env.args().size) else panic("too many")'
+refused '10' literal-range
+refused '-1' literal-range
+refused 'Env.args().size' type-mismatch
+
 # A key has no way to declare a unit, so it can't be or hold a bare number.
 template='
 type Cents = Decimal(2)
