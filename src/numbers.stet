@@ -4,7 +4,7 @@ import ./conversion { is_normal }
 import ./failure { ValueProblem }
 import ./promises
 import ./ranges { Range, Slack }
-import ./rounding { FieldPlaces, Places }
+import ./rounding { FieldPlaces, Places, Way }
 import ./routes { Route }
 
 // A float rounds a value by up to a fraction of it. An integer or a Decimal goes in exact steps.
@@ -74,7 +74,6 @@ fn rounded<N: Numeric>(number: N, route: Route, declared: Range, asked: Places) 
   if not converted.is_finite() or route.for_values.loses(value) { return none }
 
   admitted = admit(number, converted, route, declared)
-  places = min(Int(asked), N.max_places())
 
   // Even in an unchanged unit, a float such as 2.675 is only near the half that it stands for.
   slack = Slack {
@@ -83,12 +82,30 @@ fn rounded<N: Numeric>(number: N, route: Route, declared: Range, asked: Places) 
   }
 
   margin = slack.at(admitted)
-  stored = N.nearest(rounding.round(admitted, places, margin)) else fail :does_not_fit(converted)
-  if N.precision() is :steps(_) and max(slack.at(value), margin) > rounding.step(places) / 10.0 {
-    fail :too_many_digits
+
+  // The first try is the answer unless it leaves the range. Only a range that lies between two
+  // steps needs more places.
+  for places in min(Int(asked), N.max_places())..=N.max_places() {
+    for way in Way.all {
+      stored =
+        N.nearest(rounding.round(admitted, places, way, margin)) else fail :does_not_fit(converted)
+      if N.precision() is :steps(_)
+          and max(slack.at(value), margin) > rounding.step(places) / 10.0 {
+        fail :too_many_digits
+      }
+
+      if stays_in_range(stored, route, declared) { return stored }
+    }
   }
 
-  stored
+  none
+}
+
+// Whether a result would be accepted by a conversion from the target system to itself.
+fn stays_in_range<N: Numeric>(stored: N, route: Route, declared: Range) -> Bool {
+  staying = Route { target_unit: "", for_values: :unchanged, for_range: route.for_range }
+  _ = admit(stored, stored.to_float(), staying, declared) catch _ { return false }
+  true
 }
 
 // Returns the converted value if it's in the range, or an end that it only misses by rounding.

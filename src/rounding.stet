@@ -11,6 +11,9 @@ const powers_of_ten: [F64; 19] = [
   1e18,
 ]
 
+// The nearest rounded number, or the one that's below or above the amount.
+pub type Way = nearest | below | above
+
 // The size of the last place.
 pub fn step(places: FieldPlaces) -> F64 { 1.0 / powers_of_ten[places] }
 
@@ -19,7 +22,7 @@ const max_steps = 9007199254740992.0
 
 // Returns the float that's nearest to the rounded decimal. An amount that's within `margin` of half
 // way counts as half way.
-pub fn round(amount: F64, places: FieldPlaces, margin: F64) -> F64 {
+pub fn round(amount: F64, places: FieldPlaces, way: Way, margin: F64) -> F64 {
   scale = powers_of_ten[places]
   if amount.abs() * scale >= max_steps { return amount }
 
@@ -29,11 +32,19 @@ pub fn round(amount: F64, places: FieldPlaces, margin: F64) -> F64 {
   below = whole * scale + steps.floor()
   excess = steps - steps.floor()
 
-  // A long number's margin may reach a whole step as well, and it could then be rounded already.
-  doubt = margin * scale
-  is_half_way = excess == 0.5 or (excess - 0.5).abs() <= min(doubt, 0.5 - doubt)
-  goes_up = if is_half_way { below.floor_mod(2.0) == 1.0 } else { excess > 0.5 }
+  goes_up = match way {
+    :nearest if is_half_way(excess, margin * scale) => below.floor_mod(2.0) == 1.0
+    :nearest => excess > 0.5
+    :below => false
+    :above => excess > 0.0
+  }
 
   // Adding 0 takes the minus sign off a zero.
   (below + if goes_up { 1.0 } else { 0.0 }) / scale
+}
+
+// Both are in steps. A long number's margin may reach a whole step as well, and it could then be
+// rounded already.
+fn is_half_way(excess: F64, margin: F64) -> Bool {
+  excess == 0.5 or (excess - 0.5).abs() <= min(margin, 0.5 - margin)
 }

@@ -178,3 +178,54 @@ test "a range is checked, and reported, before rounding" {
   expect refusal(() => convert(Bore { bore: 51.59375 }, as_declared, shop, places: 1))
     == "bore: 2.03125 in should be from 1 to 2 in"
 }
+
+test "a value at an end that's a round number stays there" {
+  (bore, expected) = each((25.4, 1.0), (25.5, 1.0), (50.7, 2.0), (50.8, 2.0))
+  expect convert(Bore { bore }, as_declared, shop, places: each(0, 1, 2)).bore == expected
+}
+
+// In inches, these are from 1.024 to 1.969, from 1.1811 to 1.1831, and just 1.1811023622047243.
+data Fits<N> { loose: N? = none, close: N? = none, exact: N? = none }
+
+Fits<N: Measured> is Measured {
+  loose as unit(:length, "mm").role("bore").between(26.0, 50.0)
+  close as unit(:length, "mm").role("bore").between(30.0, 30.05)
+  exact as unit(:length, "mm").role("bore").between(30.0, 30.0)
+}
+
+// Whatever is returned has to be accepted on its way back.
+fn fitted<N: Measured>(fits: Fits<N>, places: Places) -> Fits<N> fails units.Failure {
+  converted = convert(fits, as_declared, shop, places: places)
+  expect convert(converted, shop, shop) succeeds
+  expect convert(converted, shop, as_declared, places: 9) succeeds
+  converted
+}
+
+test "a value that would round out of its range is rounded the other way" {
+  expect fitted(Fits<F64> { loose: 50.0 }, 1).loose == 1.9
+  expect fitted(Fits<F64> { loose: 26.0 }, 1).loose == 1.1
+  expect fitted(Fits<F32> { loose: 50.0 }, 2).loose == 1.96
+  expect fitted(Fits<Thousandths> { loose: 50 }, 9).loose == 1.968
+}
+
+test "a range that has no number with so few places gets the fewest that it needs" {
+  expect fitted(Fits<F64> { loose: 40.0 }, 0).loose == 1.6
+  expect fitted(Fits<F64> { close: 30.0 }, 1).close == 1.182
+  expect fitted(Fits<Thousandths> { close: 30.05 }, 2).close == 1.183
+  expect fitted(Fits<F64> { exact: 30.0 }, 2).exact == 1.1811023622047243
+}
+
+test "a field that can hold no number in its range is refused as it is without places" {
+  expect refusal(() => fitted(Fits<Int> { loose: 30 }, 2))
+    == "loose: the field can't hold 1.1811023622047243"
+  expect refusal(() => fitted(Fits<Thousandths> { exact: 30 }, 2))
+    == "exact: the field can't hold 1.1811023622047243"
+}
+
+// No margin applies to this field in metres, and its low end is a hair above 0.3.
+data Rail { length: F64 }
+Rail is Measured { length as unit(:length, "m").at_least(0.30000000000000004) }
+
+test "a rounded number gets no margin that its own system wouldn't give it" {
+  expect convert(Rail { length: 1.0 }, shop, as_declared, places: 1).length == 0.4
+}
