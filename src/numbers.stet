@@ -18,6 +18,9 @@ pub trait Numeric: Plain {
   // The most places that a number of this type is rounded to.
   max_places() -> FieldPlaces uses nothing { 0 }
 
+  // Rounds an integer or a Decimal without going through a float. Returns none if that overflows.
+  round_exactly(self, _places: FieldPlaces, _way: Way) -> Self? uses nothing { self }
+
   // 1 if the number is above its float, and -1 if it's below. It's 0 unless the number has more
   // digits than an F64 can hold.
   side_of_float(self) -> Int uses nothing { 0 }
@@ -71,34 +74,40 @@ fn rounded<N: Numeric>(number: N, route: Route, declared: Range, asked: Places) 
     fails ValueProblem {
   value = number.to_float()
   converted = route.for_values.apply(value)
-  if not converted.is_finite() or route.for_values.loses(value) { return none }
-
+  if not converted.is_finite() { return none }
+  if route.for_values.loses(value) and not is_surely_inside(value, route, declared) { return none }
   admitted = admit(number, converted, route, declared)
-
-  // Even in an unchanged unit, a float such as 2.675 is only near the half that it stands for.
-  slack = Slack {
-    ..slack_for(route, N.precision()),
-    fraction: storage_error(N.precision()) + conversion_error,
-  }
-
-  margin = slack.at(admitted)
 
   // The first try is the answer unless it leaves the range. Only a range that lies between two
   // steps needs more places.
   for places in min(Int(asked), N.max_places())..=N.max_places() {
     for way in Way.all {
-      stored =
-        N.nearest(rounding.round(admitted, places, way, margin)) else fail :does_not_fit(converted)
-      if N.precision() is :steps(_)
-          and max(slack.at(value), margin) > rounding.step(places) / 10.0 {
-        fail :too_many_digits
-      }
-
+      stored = round_once(number, admitted, route, places, way) else fail :does_not_fit(converted)
       if stays_in_range(stored, route, declared) { return stored }
     }
   }
 
   none
+}
+
+// `amount` is the number in its target unit. Returns none if the result is beyond the type's
+// limits.
+fn round_once<N: Numeric>(number: N, amount: F64, route: Route, places: FieldPlaces, way: Way) -> N?
+    fails ValueProblem {
+  has_steps = N.precision() is :steps(_)
+  if has_steps and route.for_values is :unchanged { return number.round_exactly(places, way) }
+
+  slack = rounding_slack(route, N.precision())
+  stored = try N.nearest(rounding.round(amount, places, way, slack.at(amount)))
+  error = max(slack.at(number.to_float()), slack.at(amount))
+  if has_steps and error > rounding.step(places) / 10.0 { fail :too_many_digits }
+  stored
+}
+
+// A value that has all but vanished has too few digits left to be compared with an end near zero.
+fn is_surely_inside(vanishing: F64, route: Route, declared: Range) -> Bool {
+  range = declared.converted(route.for_range)
+  range.includes(0.0) and range.includes(F64.smallest_normal().copysign(vanishing))
 }
 
 // Whether a result would be accepted by a conversion from the target system to itself.
@@ -148,6 +157,11 @@ fn slack_for(route: Route, precision: Precision) -> Slack {
   }
 }
 
+// Even in an unchanged unit, a float such as 2.675 is only near the half that it stands for.
+fn rounding_slack(route: Route, precision: Precision) -> Slack {
+  Slack { ..slack_for(route, precision), fraction: storage_error(precision) + conversion_error }
+}
+
 F64 is Numeric {
   fn precision() -> Precision { :rounds(0.0) }
   fn is_integer() -> Bool { false }
@@ -175,6 +189,7 @@ every Decimal is Numeric {
   fn to_float(self) -> F64 { F64(self) }
   fn max_places() -> FieldPlaces { Self.places }
   fn nearest(value: F64) -> Self? { Self.from_float(value, :half_even) }
+  fn round_exactly(self, places: FieldPlaces, way: Way) -> Self? { @round(places, way.mode) }
 
   // A float stands for the digits that it prints as, so a range's 0.1 is exactly one tenth.
   fn side_of_float(self) -> Int {

@@ -12,7 +12,11 @@ const powers_of_ten: [F64; 19] = [
 ]
 
 // The nearest rounded number, or the one that's below or above the amount.
-pub type Way = nearest | below | above
+pub table Way | mode: Round {
+  nearest     | :half_even
+  below       | :floor
+  above       | :ceiling
+}
 
 // The size of the last place.
 pub fn step(places: FieldPlaces) -> F64 { 1.0 / powers_of_ten[places] }

@@ -1,7 +1,7 @@
 // Conversions that are given a number of decimal places.
 
 import units { Measured, Places, System, as_declared, convert, count, si, unit, us_customary }
-import ./helpers { refusal }
+import ./helpers { refusal, reported }
 
 type Thousandths = Decimal(3)
 
@@ -228,4 +228,43 @@ Rail is Measured { length as unit(:length, "m").at_least(0.30000000000000004) }
 
 test "a rounded number gets no margin that its own system wouldn't give it" {
   expect convert(Rail { length: 1.0 }, shop, as_declared, places: 1).length == 0.4
+}
+
+test "an integer or a Decimal whose unit doesn't change is rounded exactly, however long it is" {
+  expect in_metres<Int>([Int.max_value(), -(1 << 53) - 1], 2) == [Int.max_value(), -(1 << 53) - 1]
+  expect in_metres<u64>([u64.max_value()], 0) == [u64.max_value()]
+  expect in_metres<Thousandths>([1_000_000_000_000_000.125, 1_000_000_000_000_000.126], 2)
+    == [1_000_000_000_000_000.12, 1_000_000_000_000_000.13]
+  expect refusal(() => in_metres([Thousandths.units(Int.max_value())], 2))
+    == "values[0]: the field can't hold 9223372036854776"
+}
+
+data Narrow { gap: Thousandths, play: Thousandths, fit: Thousandths }
+
+Narrow is Measured {
+  gap as unit(:length, "mm").at_least(0.11)
+  play as unit(:length, "mm").at_most(0.19)
+  fit as unit(:length, "mm").between(0.11, 0.19)
+}
+
+test "a Decimal that's rounded exactly stays in its range" {
+  in_mm = si.using(:length, "mm")
+  expect convert(Narrow { gap: 0.111, play: 0.189, fit: 0.134 }, as_declared, in_mm, places: 1)
+    == Narrow { gap: 0.2, play: 0.1, fit: 0.13 }
+}
+
+data Film { free: F64, depth: F64 }
+
+Film is Measured {
+  free as unit(:length, "nm"), depth as unit(:length, "nm").at_least(0.0)
+}
+
+test "a float that's too small for its new unit rounds to zero, unless it may be out of range" {
+  tiny = each(5e-324, 1e-305)
+  film = convert(Film { free: -tiny, depth: tiny }, as_declared, si, places: 9)
+  expect film.free.bits() == 0 and film.depth.bits() == 0
+
+  wrong = Film { free: 0.0, depth: -tiny }
+  expect reported(() => convert(wrong, as_declared, si, places: 9)).map(bad => bad.path)
+    == ["depth"]
 }
