@@ -1,10 +1,11 @@
 // Converts the number in one field.
 
+import hint
 import ./conversion { is_normal }
 import ./failure { ValueProblem }
 import ./promises
 import ./ranges { Range, Slack }
-import ./rounding { FieldPlaces, Places, Way }
+import ./rounding { FieldPlaces, Way }
 import ./routes { Route }
 
 // A float rounds a value by up to a fraction of it. An integer or a Decimal goes in exact steps.
@@ -46,16 +47,26 @@ pub fn convert<N: Numeric>(number: N, route: Route, declared: Range) -> N fails 
       and unit == route.target_unit
   }
 
-  if route.places is some(places) and rounded(number, route, declared, places) is some(stored) {
-    return stored
-  }
-
   value = number.to_float()
   converted = route.for_values.apply(value)
-  if not is_normal(converted) and route.for_values.loses(value) { fail :does_not_fit(converted) }
+  if not is_normal(converted) and route.for_values.loses(value) {
+    hint.cold_path()
+    return rounded(number, route, declared) else fail :does_not_fit(converted)
+  }
 
-  has_range = declared.low is not none or declared.high is not none
-  admitted = if has_range { admit(number, converted, route, declared) } else { converted }
+  // A number with no places or range pays for one test. Without that, the hints and the `inline`
+  // on `admit`, a long list of floats takes up to 50% longer.
+  has_places = route.places is not none
+  var admitted = converted
+  if has_places | (declared.low is not none) | (declared.high is not none) {
+    if has_places {
+      hint.cold_path()
+      if rounded(number, route, declared) is some(stored) { return stored }
+    }
+
+    admitted = admit(number, converted, route, declared)
+  }
+
   if route.for_values is :unchanged { return number }
   stored = N.nearest(admitted) else fail :does_not_fit(converted)
   if N.precision() is :steps(step) {
@@ -70,8 +81,9 @@ pub fn convert<N: Numeric>(number: N, route: Route, declared: Range) -> N fails 
 }
 
 // Returns none if the number has to be converted as it would be without places.
-fn rounded<N: Numeric>(number: N, route: Route, declared: Range, asked: Places) -> N?
-    fails ValueProblem {
+fn rounded<N: Numeric>(number: N, route: Route, declared: Range) -> N? fails ValueProblem {
+  hint.no_inline()
+  asked = try route.places
   value = number.to_float()
   converted = route.for_values.apply(value)
   if not converted.is_finite() { return none }
@@ -118,7 +130,7 @@ fn stays_in_range<N: Numeric>(stored: N, route: Route, declared: Range) -> Bool 
 }
 
 // Returns the converted value if it's in the range, or an end that it only misses by rounding.
-fn admit<N: Numeric>(number: N, converted: F64, route: Route, declared: Range) -> F64
+inline fn admit<N: Numeric>(number: N, converted: F64, route: Route, declared: Range) -> F64
     fails ValueProblem {
   range = declared.converted(route.for_range)
   if not (route.is_exact() and only_rounds_into(number, range)) {
