@@ -57,6 +57,11 @@ proof fn site_ends_in_range(a: Site, b: Site, via: SiteRoutes) {
   claim is_in_range(b)
 
   visits_end_in_range(a.visits, b.visits)
+  float_ends_in_range(a.gauge.1, b.gauge.1, via.kilopascal, pressures)
+  if width_of(a.cover) is some(x) and width_of(b.cover) is some(y) {
+    float_ends_in_range(x, y, via.inch, lid_widths)
+  }
+
   if a.spare is some(x) and b.spare is some(y) { probe_ends_in_range(x, y, via) }
   prove every i in 0..b.probes.size { is_probe_in_range(b.probes[i]) } by {
     probe_ends_in_range(a.probes[i], b.probes[i], via)
@@ -67,6 +72,14 @@ proof fn visits_end_in_range(a: Int, b: Int) {
   require converts_to(a, b, no_unit, visit_counts)
 
   claim b >= 1
+}
+
+proof fn float_ends_in_range(a: F64, b: F64, route: Route, range: Range) {
+  require converts_to(a, b, route, range), route.for_range is :unchanged
+  require if range.low is some(low) and range.high is some(high) { low <= high }
+
+  claim if range.low is some(low) { low <= b }
+  claim if range.high is some(high) { b <= high }
 }
 
 proof fn probe_ends_in_range(a: Probe, b: Probe, via: SiteRoutes) {

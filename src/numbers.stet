@@ -38,7 +38,7 @@ pub fn convert<N: Numeric>(number: N, route: Route, declared: Range) -> N fails 
   spec is_f64 = N.precision() == :rounds(0.0)
 
   claim if is_inside { never (fails :out_of_range(_, _, _)) }
-  claim if is_inside and route.for_values is :unchanged { succeeds }
+  claim if is_inside and route.is_still() { succeeds }
   claim if is_inside and is_f64 and not promises.is_lost(number.to_float(), route) { succeeds }
   claim if succeeds { promises.converts_to(number, result, route, declared) }
   claim if fails :out_of_range(value, range, unit) {
@@ -82,6 +82,21 @@ pub fn convert<N: Numeric>(number: N, route: Route, declared: Range) -> N fails 
 
 // Returns none if the number has to be converted as it would be without places.
 fn rounded<N: Numeric>(number: N, route: Route, declared: Range) -> N? fails ValueProblem {
+  spec is_inside = promises.is_inside(number, route, declared)
+
+  claim if is_inside { never (fails :out_of_range(_, _, _)) }
+  claim if is_inside and N.precision() == :rounds(0.0) { succeeds }
+  claim if succeeds and result is some(stored) {
+    not promises.is_outside(number, route, declared)
+      and promises.rounds_to(number, stored, route, declared)
+  }
+
+  claim if fails :out_of_range(value, range, unit) {
+    identical(value, promises.amount(number, route))
+      and identical(range, declared.converted(route.for_range))
+      and unit == route.target_unit
+  }
+
   hint.no_inline()
   asked = try route.places
   value = number.to_float()
@@ -92,10 +107,13 @@ fn rounded<N: Numeric>(number: N, route: Route, declared: Range) -> N? fails Val
 
   // The first try is the answer unless it leaves the range. Only a range that lies between two
   // steps needs more places.
-  for places in min(Int(asked), N.max_places())..=N.max_places() {
+  first: FieldPlaces = min(Int(asked), N.max_places())
+  for places in first..=N.max_places() {
     for way in Way.all {
       stored = round_once(number, admitted, route, places, way) else fail :does_not_fit(converted)
-      if stays_in_range(stored, route, declared) { return stored }
+      if not stays_in_range(stored, route, declared) { continue }
+      if not is_near(stored, converted, route, first) { panic("rounding moves less than a place") }
+      return stored
     }
   }
 
@@ -120,6 +138,13 @@ fn round_once<N: Numeric>(number: N, amount: F64, route: Route, places: FieldPla
 fn is_surely_inside(vanishing: F64, route: Route, declared: Range) -> Bool {
   range = declared.converted(route.for_range)
   range.includes(0.0) and range.includes(F64.smallest_normal().copysign(vanishing))
+}
+
+// The slack counts twice: once for taking an end in place of the amount, and once for storing it.
+fn is_near<N: Numeric>(stored: N, amount: F64, route: Route, places: FieldPlaces) -> Bool {
+  step = rounding.step(places)
+  slack = rounding_slack(route, N.precision()).at(amount.abs() + step)
+  (stored.to_float() - amount).abs() < step + 2.0 * slack
 }
 
 // Whether a result would be accepted by a conversion from the target system to itself.

@@ -43,10 +43,39 @@ spec fn admitted<N: Numeric>(number: N, route: Route, declared: Range) -> F64? {
 // Whether `stored` is a right answer for `number`.
 pub spec fn converts_to<N: Numeric>(number: N, stored: N, route: Route, declared: Range) -> Bool {
   if is_outside(number, route, declared) { return false }
+  if rounds_to(number, stored, route, declared) { return true }
   if route.for_values is :unchanged { return identical(stored, number) }
   not is_lost(number.to_float(), route)
     and admitted(number, route, declared) is some(value)
     and holds(stored, value, route)
+}
+
+// Whether the route has places, and `stored` is less than the last of them from the amount, apart
+// from a conversion's error. It also has to be in range in its new unit. This doesn't say which
+// number it is, or that it has no more places.
+pub spec fn rounds_to<N: Numeric>(number: N, stored: N, route: Route, declared: Range) -> Bool {
+  asked = route.places else return false
+  step = 1.0 / power_of_ten(min(Int(asked), N.max_places()))
+  value = amount(number, route)
+  error = error_at(value.abs() + step, route, storage_error(N.precision()) + 1e-14)
+  staying = Route { target_unit: "", for_values: :unchanged, for_range: route.for_range }
+  (stored.to_float() - value).abs() < step + 2.0 * error
+    and not is_outside(stored, staying, declared)
+}
+
+spec fn power_of_ten(places: Int) -> F64 {
+  match places {
+    0 => 1e0
+    1 => 1e1
+    2 => 1e2
+    3 => 1e3
+    4 => 1e4
+    5 => 1e5
+    6 => 1e6
+    7 => 1e7
+    8 => 1e8
+    else => 1e9
+  }
 }
 
 // Whether the arithmetic overflows, or gets too near zero to keep its digits.
@@ -74,10 +103,17 @@ pub spec fn is_rounded(stored: F64, value: F64, fraction: F64) -> Bool {
 }
 
 spec fn margin(value: F64, route: Route, precision: Precision) -> F64 {
-  storage = if precision is :rounds(fraction) and fraction > 0.0 { 6e-8 } else { 0.0 }
+  storage = storage_error(precision)
+  error_at(value, route, if changes_nothing(route) { storage } else { storage + 1e-14 })
+}
+
+spec fn storage_error(precision: Precision) -> F64 {
+  if precision is :rounds(fraction) and fraction > 0.0 { 6e-8 } else { 0.0 }
+}
+
+spec fn error_at(value: F64, route: Route, fraction: F64) -> F64 {
   zeros = route.for_values.apply(0.0).abs() + route.for_range.apply(0.0).abs()
-  (if changes_nothing(route) { storage } else { storage + 1e-14 }) * (value.abs() + zeros)
-    + 2e-15 * (route.for_values.shared() + route.for_range.shared())
+  fraction * (value.abs() + zeros) + 2e-15 * (route.for_values.shared() + route.for_range.shared())
 }
 
 spec fn changes_nothing(route: Route) -> Bool {

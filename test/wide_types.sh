@@ -72,6 +72,7 @@ fn in_feet(wide: Wide) -> Wide fails units.Failure {
 fn main() {
   for wide in List<Wide>() { Console.print(in_feet(wide).a1) }
   Console.print("{units.convert(List<(Narrow, Tree)>(), units.si, units.us_customary).size}")
+  Console.print("{units.convert(List<Narrow>(), units.si, units.us_customary, places: 2).size}")
   Console.print("{units.list_units<Wide>(units.si, logged)}")
   Console.print("{units.list_units<(Narrow, Tree)>(units.si.using_role(:length, "f1", "mm"))}")
 }
