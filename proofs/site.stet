@@ -63,6 +63,8 @@ proof fn site_ends_in_range(a: Site, b: Site, via: SiteRoutes) {
   }
 
   if a.spare is some(x) and b.spare is some(y) { probe_ends_in_range(x, y, via) }
+
+  // The probes in the list go the same way as the spare.
   prove every i in 0..b.probes.size { is_probe_in_range(b.probes[i]) } by {
     probe_ends_in_range(a.probes[i], b.probes[i], via)
   }
