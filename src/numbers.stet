@@ -1,6 +1,5 @@
 // Converts the number in one field.
 
-import hint
 import ./conversion { is_normal }
 import ./failure { ValueProblem }
 import ./promises
@@ -49,19 +48,18 @@ pub fn convert<N: Numeric>(number: N, route: Route, declared: Range) -> N fails 
 
   value = number.to_float()
   converted = route.for_values.apply(value)
-  if not is_normal(converted) and route.for_values.loses(value) {
-    hint.cold_path()
-    return rounded(number, route, declared) else fail :does_not_fit(converted)
+  if not is_normal(converted) and route.for_values.loses(value) and route.places is none {
+    fail :does_not_fit(converted)
   }
 
-  // A number with no places or range pays for one test. Without that, the hints and the `inline`
-  // on `admit`, a long list of floats takes up to 50% longer.
-  has_places = route.places is not none
+  // A number with no places and no range pays for just one test.
   var admitted = converted
-  if has_places | (declared.low is not none) | (declared.high is not none) {
-    if has_places {
-      hint.cold_path()
+  if (route.places is not none) | (declared.low is not none) | (declared.high is not none) {
+    // The compiler takes a `catch` to be rare. Under a plain `if`, this call would stop it from
+    // converting a range once for a whole list, which would take 25% longer even without places.
+    ensure_no_places(route) catch _ {
       if rounded(number, route, declared) is some(stored) { return stored }
+      if route.for_values.loses(value) { fail :does_not_fit(converted) }
     }
 
     admitted = admit(number, converted, route, declared)
@@ -78,6 +76,12 @@ pub fn convert<N: Numeric>(number: N, route: Route, declared: Range) -> N fails 
   }
 
   stored
+}
+
+type HasPlaces {}
+
+fn ensure_no_places(route: Route) fails HasPlaces {
+  if route.places is not none { fail HasPlaces {} }
 }
 
 // Returns none if the number has to be converted as it would be without places.
@@ -97,7 +101,6 @@ fn rounded<N: Numeric>(number: N, route: Route, declared: Range) -> N? fails Val
       and unit == route.target_unit
   }
 
-  hint.no_inline()
   asked = try route.places
   value = number.to_float()
   converted = route.for_values.apply(value)
@@ -155,6 +158,7 @@ fn stays_in_range<N: Numeric>(stored: N, route: Route, declared: Range) -> Bool 
 }
 
 // Returns the converted value if it's in the range, or an end that it only misses by rounding.
+// Without `inline`, a list with a range takes longer.
 inline fn admit<N: Numeric>(number: N, converted: F64, route: Route, declared: Range) -> F64
     fails ValueProblem {
   range = declared.converted(route.for_range)
