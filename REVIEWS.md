@@ -43,3 +43,52 @@ NOTES.md or README.md allows each of these, but each could hurt a user. I saw th
 - **Whether a record in metres is rounded depends on what its system is called.** 1.23456 m with 2 places is 1.23 from `as_declared` to `si`, but 1.23456 from `si` to `si`. The first isn't SPEC.md's equal record, and the second isn't the ticket's rounding.
 - **Too many digits are counted in the source's unit too.** A `Decimal(3)` of 489,552,000,000 um is refused on its way to metres with 2 places, though it's exactly 489,552 m.
 - **A type's own `where` isn't converted, and rounding ignores it.** With `F64 where it < 100.0`, 50 m is refused on its way to feet. With `where it > 0.0`, 0.001 m is refused with 2 places.
+
+## 2027-01-07, of 67c8d8b
+
+No code has changed since the review above, so its bugs and gaps stand, and aren't repeated here.
+
+### What I tried
+- 250,000 generated numbers in a caller's own units, against exact fractions, with and without places and ranges. They had offset scales, a role, and different declared, source and target units. The types were i8 to i128, u8 to u64, both floats, and Decimals of 0 to 18 places. No answer was wrong by more than the margin.
+- A user's `stet prove` on some 50 shapes of type: variants with many cases, trees of records, nested maps and arrays, mutual recursion, and types with their own `==`.
+- Types of one name in two folders and in two packages, lines that conflict or are misplaced, and std's own types inside a mark.
+- A Map of a million entries, good and bad, an array of 1,024 by 1,024, and lists of 2 million with roles and places. Each took under half a second.
+
+### Bugs, worst first
+**1. A type that's within the limits of size can stop its user's release.**
+
+```stet
+type Element = e0 | e1 | … | e299
+data Sample { element: Element, mass: F64 }
+Sample is Measured { mass as unit(:mass, "g") }
+
+samples: List<Sample> = [Sample { element: :e1, mass: 1.0 }]
+convert(samples, as_declared, us_customary)
+```
+
+- Right answer: the user's `stet prove` and `stet release` pass. README.md says to pass a whole list in one call, and the only type that it and NOTES.md say stops a proof is a record of 960 fields. Element doesn't even hold a number.
+- What it did: in a new project with just that call, `stet run` gave the right answer. But `stet prove` failed after 18 s, and with `--thorough` after 30 s, with `the claim at deps/lab.units/src/measured.stet:30 isn't proved`. `stet release` built nothing. It's proved with 249 cases, or with `Element is Untouched`.
+- A list of records of 8 records of 8 records of 8 F64s, each in metres, fails in the same way, at lines 30 and 31. That's 512 numbers, and no record has more than 8 fields. It's proved with 7 at each level, with 9 in the outer record, or when it's not in a list.
+- So does a variant of 250 cases, each an `(F64, Int)` with a unit and a range, converted alone and in a list. There `--thorough` took 8 minutes to fail. With 80 cases it's proved in 22 s.
+
+**2. With places, an integer in its range is refused if the nearest whole number is outside both the range and its type.**
+
+```stet
+data Reel { length: u8 }
+Reel is Measured { length as unit(:length, "m").at_most(78.0) }
+
+convert(Reel { length: 78 }, as_declared, us_customary, places: 0)
+```
+
+- Right answer: 255. The value and the range's end are both 255.9 ft, so 256 is out of range, and NOTES.md says that "the one on the value's other side is used". README.md says that an integer isn't refused for needing more places "so long as its field can hold some number in its range". A u16 does give 255.
+- What it did: it failed with `length: the field can't hold 255.90551181102362`.
+- The low end does it too. A u8 of 31 degF, from 31 to 212, goes to degC with 0 places as `the field can't hold -0.5555555555555556`, where an i8 gives 0.
+
+### For the owner to decide
+NOTES.md or README.md allows each of these, but each could hurt a user. I saw them all.
+- **A count in a case is converted along with the measurement beside it.** With `cut(pieces: Int, length: F64)` and `cut as unit(:length, "m")`, 3 pieces become 3,000 in millimetres, and 10 in feet with places. There's no warning, and `pieces as count` doesn't build. SPEC.md says that counts are untouched, but here that takes a record or a marked type of their own.
+- **A line for Json can switch off the check of a mark.** Inside a mark, `data Saved { probe: Probe, cache: Text = "" }` is rightly refused for its Probe. Add `Saved is Json { skip cache }`, and the conversion succeeds, with that Probe's 1 m still 1 while one outside the mark becomes 3.28 ft. A `sorted.SortedMap` of Probes, or a `half.F16`, is passed over in the same way inside a mark.
+- **A role that's given to the wrong dimension passes unnoticed.** With `us_customary.using_role(:area, "bore", "in")`, a bore of 38.1 mm becomes 0.125, in feet, where 1.5 was meant. A misspelt role would be refused, but this isn't, though `in` is no unit of area.
+- **An F32's margin lets a temperature below absolute zero through.** -0.00003 K, in a field that's `at_least(0.0)`, is reported on its way to `si`, but goes to `us_customary` as -459.67.
+- **A Decimal's trailing zeros count as digits.** Without places, a `Decimal(14)` of 1 m is refused on its way to centimetres, as having too many digits to convert exactly.
+- **Two of the limits of size come early.** 25 records, each holding the one before twice through `Frozen`, took 1.3 s, and each one more doubles that. A chain through a fixed-size array took 9.6 s at 40,000 deep.
