@@ -1,9 +1,5 @@
 # Notes
 
-## Open questions about the spec
-- **Should places round a record that's converted into the system that it's already in?** The ticket on places rounds each measurement, but SPEC.md and rule 3 promise an equal record. For now rule 3 wins: if `from` equals `to`, nothing is rounded.
-- **What if rounding would take a value out of its range?** 50 mm, in a field of at most 50 mm, is 1.9685 in, and the nearest tenth is 2.0. By rule 5, the 50 can't be reported, and the 2.0 can't go unreported. For now it's rounded the other way, to 1.9. A range that has no number with so few places gets more of them, as below.
-
 ## Rules that must always hold
 1. A converted number measures the same amount as before. If I ask for places, it's less than one of its last places from that amount, apart from the error of any conversion.
 2. My text, flags and counts, the lengths of my arrays and the presence of my optional members are the same after conversion as before.
