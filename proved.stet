@@ -463,3 +463,15 @@ pub fn convert_run(run: Run, from: System, to: System) -> Run fails Failure {
 
   units.convert(run, from, to)
 }
+
+// Nothing says that these pieces are a count, so no conversion may treat them as a length.
+pub type Step = rest | cut(pieces: Int, length: F64)
+
+Step is Measured { cut as unit(:length, "m") }
+
+pub fn convert_steps(steps: List<Step>, from: System, to: System, places: Places?) -> List<Step>
+    fails Failure {
+  claim fails :bad_fields(_)
+
+  units.convert(steps, from, to, places: places)
+}

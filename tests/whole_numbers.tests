@@ -59,3 +59,95 @@ Pure<T: Measured> is Measured { cut as units.unitless }
 test "a declaration with no unit can reach both kinds of number" {
   expect convert(Pure { cut: (3, 1.5) }, as_declared, millimetres).cut == (3, 1.5)
 }
+
+// The paths that a type is refused for. Each has to be for sharing a unit.
+fn sharing<T: Measured>() -> List<Text> {
+  units.check<T>() catch failure {
+    :bad_fields(fields) = failure else panic("refused: {failure}")
+    expect fields.all(field => "{field.problem}" == shared_unit)
+    return fields.map(field => field.path)
+  }
+
+  []
+}
+
+data Counted<T> { cut: T }
+Counted<T: Measured> is Measured { cut as units.count.at_least(0.0) }
+
+// `path` leads from a `Whole` to its number. A `Fraction` has a float or a Decimal.
+fn try_side_by_side<Whole: Measured, Fraction: Measured>(path: Str) {
+  expect sharing<Step<Whole, Fraction>>() == ["cut.pieces{path}"]
+  expect sharing<Step<Fraction, Whole>>() == ["cut.length{path}"]
+  expect sharing<Metres<(Whole, Text, Fraction, Whole)>>() == ["cut.0{path}", "cut.3{path}"]
+
+  expect sharing<(Step<Whole, Whole>, Step<Fraction, Fraction>)>().is_empty()
+  expect sharing<(Pure<(Whole, Fraction)>, Counted<(Whole, Fraction)>)>().is_empty()
+}
+
+type Hundredths = Decimal(2)
+type Ones = Decimal(0)
+
+test "each kind of whole number is refused beside each kind of float or Decimal" {
+  try_side_by_side<Int, F64>("")
+  try_side_by_side<Int, F32>("")
+  try_side_by_side<Size, Hundredths>("")
+  try_side_by_side<Int, Ones>("")
+  expect sharing<Metres<(F64, i8, i16, i32, i128, u8, u16, u32, u64)>>()
+    == List.filled_by(8, index => "cut.{index + 1}")
+  expect sharing<Metres<(F64, F32, Hundredths, Ones)>>().is_empty()
+}
+
+type Wrapped<T> = distinct T
+
+test "that holds through each kind of member that a declaration reaches through" {
+  try_side_by_side<Int?, F64?>("")
+  try_side_by_side<List<Int>, List<F64>>("[]")
+  try_side_by_side<[Int; 2], [F64; 2]>("[]")
+  try_side_by_side<Map<Text, Int>, Map<Text, F64>>("[]")
+  try_side_by_side<(Bool, Int), (F64, Bool)>(".1")
+  try_side_by_side<Box<Int>, Box<F64>>("")
+  try_side_by_side<Frozen<Int>, Frozen<F64>>("")
+  try_side_by_side<Wrapped<Int>, Wrapped<F64>>("")
+}
+
+type Chain = distinct List<(Int, Chain, F64)>
+type Tree = leaf(Int) | fork(left: Box<Tree>, length: F64) | knot(Int, Box<Tree>, F64)
+
+Tree is Measured {
+  leaf as unit(:length, "m"), fork as unit(:length, "m"), knot as unit(:length, "m")
+}
+
+test "a type that contains itself has each such number listed once" {
+  expect sharing<Metres<Chain>>() == ["cut[].0"]
+  expect sharing<Tree>() == ["knot.0"]
+}
+
+data Apart { teeth: Int, pitch: F64 }
+Apart is Measured { teeth as unit(:length, "m"), pitch as unit(:length, "m") }
+
+test "numbers that have declarations of their own don't share one" {
+  expect sharing<Apart>().is_empty()
+  expect sharing<(Step<Int, Metres<F64>>, Step<Metres<Int>, F64>)>().is_empty()
+  expect sharing<Metres<(Int, Apart, F64)>>() == ["cut.0"]
+  expect sharing<Metres<(F64, Step<Int, F64>)>>() == ["cut.1.cut.pieces"]
+}
+
+type Ph = distinct F64
+type Sealed<T> = distinct List<T>
+data Crate<T> { held: T }
+
+Ph is Untouched
+Sealed<T: Measured> is Untouched
+Crate<T: Measured> is Untouched
+
+fn ignored(path: Str, mark: Str) -> Text {
+  "{path}: its declaration would be ignored, as {mark} is marked Untouched"
+}
+
+test "a marked number only counts if the declaration reaches it" {
+  expect sharing<(Step<Int, Ph>, Step<Sealed<Int>, F64>, Metres<Map<Pieces, F64>>)>().is_empty()
+  expect refusal(() => units.check<Step<Int, Sealed<F64>>>())
+    == "{ignored("cut.length[]", "Sealed")}; cut.pieces: {shared_unit}"
+  expect refusal(() => units.check<Crate<Step<Int, F64>>>())
+    == "{ignored("held.cut.pieces", "Crate")}; {ignored("held.cut.length", "Crate")}"
+}
