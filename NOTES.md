@@ -12,6 +12,7 @@
 9. Each of these rules holds whether or not my fields and systems have roles.
 10. Systems without roles give the same answers, as fast, whether or not my fields have roles.
 11. A conversion that isn't given places rounds nothing, and is no slower for their being on offer.
+12. If my record converts, no whole number in it shares a unit's declaration with a float or a Decimal.
 
 ## Other rules
 - A range is written in its field's declared unit, and is converted with the value. So 0 to 100 m allows 300 ft, and a report gives the value and the range in feet, or whatever that field's own target unit is. The list of units gives the same range.
@@ -39,6 +40,7 @@
 - A type is refused if its line skips a field, or puts a declaration on a field that has no number for it to reach, such as a text or a nested record. Inside an `Untouched` type, a skipped field is taken on trust, and a plain `count` or `unitless` is never refused.
 - An optional number, or a record of one number, isn't just a name for that number, so `Untouched` doesn't cover its float. A Decimal with no places is still a Decimal.
 - A field's declaration reaches the floats and Decimals in a marked distinct type, such as a `distinct List<F64>`, so a unit or a range there is refused. It doesn't apply to whole numbers in that type, or to a marked name for one number.
+- A whole number that's refused for sharing a unit with a float or a Decimal is listed again if that unit or its role can't be used. Inside a mark, it's only refused for the mark.
 - A field that's refused for being inside a mark is told the nearest marked type around it.
 - A Map's keys have the path `name.keys[]`, and a Set's items have `name[]`.
 - A type that contains itself has each of its fields named once for each way to reach it without going round the cycle. If the cycle passes through a mark, its units and ranges are refused where the walk meets them inside the mark.

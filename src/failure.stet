@@ -21,6 +21,7 @@ pub type FieldProblem =
   | too_far_apart(Text, Text)  // No F64 can hold the ratio of these two units.
   | inside_untouched(Text)  // The field has a unit or a range, but is in this marked type.
   | unknown_role(dimension: Dimension, role: Text)  // A system has roles there, but not this one.
+  | may_be_a_count  // It's a whole number, and its unit also reaches a float or a Decimal.
 
 // The path has each index, as in `probes[2].depth`.
 pub data BadValue { path: Text, problem: ValueProblem }
@@ -64,6 +65,7 @@ FieldProblem is Shown {
       :inside_untouched(name) => "its declaration would be ignored, as {name} is marked Untouched"
       :unknown_role(dimension, role) =>
         "one of the systems has roles for {dimension}, but none called \"{role}\""
+      :may_be_a_count => "a whole number can't share a unit with a float or a Decimal"
     }
   }
 }

@@ -409,7 +409,9 @@ every record of Measured is Measured {
     for name in Self.facts.skipped { found.add_skipped(field_path(path, name)) }
     for part<F> in Self {
       here = field_path(path, part.name)
+      start = found.reached.size
       is_reached = F.survey(here, part.note, edit found)
+      found.end_field(start)
       if not is_reached and part.note is some(declaration) { found.add_unused(here, declaration) }
     }
 
@@ -460,6 +462,7 @@ every variant of Measured is Measured {
     if not found.enter(Self.facts.full_name) { return false }
     for case in Self {
       here = field_path(path, case.name)
+      start = found.reached.size
       var is_reached = false
       for part<F> in case {
         if F.survey(value_path(here, part.name, part.index, case.size), case.note, edit found) {
@@ -467,6 +470,7 @@ every variant of Measured is Measured {
         }
       }
 
+      found.end_field(start)
       if not is_reached and case.note is some(declaration) { found.add_unused(here, declaration) }
     }
 

@@ -6,6 +6,8 @@ import ./failure { BadField, FieldProblem }
 // A path has `[]` for the items of an array, as in `probes[].depth`.
 pub data Field { path: Text, declaration: Declaration }
 
+pub data Number { path: Text, is_integer: Bool }
+
 pub data Survey {
   declared: List<Field> = [],
   undeclared: List<Text> = [],
@@ -13,6 +15,7 @@ pub data Survey {
   open_marks: List<Text> = [],   // The Untouched types that the walk is inside of.
   open_types: List<Visit> = [],  // The same for records and variants.
   open_wrappers: List<Visit> = [],
+  reached: List<Number> = [],  // What the units of the fields that the walk is inside have reached.
 
   // The records and variants that have been met inside marks. Until a mark is found to hide
   // something, there are no paths to list, so each only has to be walked once.
@@ -30,6 +33,10 @@ pub data Visit {
 fn Survey.is_marked(self) -> Bool { not @open_marks.is_empty() }
 
 pub fn Survey.add_number(edit self, path: Str, declaration: Declaration?, is_integer: Bool) {
+  if declaration?.unit is not none and not (is_integer and @is_marked()) {
+    @reached.push(Number { path, is_integer })
+  }
+
   match declaration {
     some(found) if @is_marked() => @add_unused(path, found)
     some(found) => @declared.push(Field { path, declaration: found })
@@ -39,6 +46,16 @@ pub fn Survey.add_number(edit self, path: Str, declaration: Declaration?, is_int
       @has_hidden_field = true
       if not @is_repeating() { @undeclared.push(path) }
     }
+  }
+}
+
+// Ends a field or a case, which began when `reached` had `start` numbers. Nothing says which whole
+// number is a count, so one that shares its unit with a float or a Decimal is refused.
+pub fn Survey.end_field(edit self, start: Int) {
+  numbers = @reached.split_off(start)
+  if numbers.all(number => number.is_integer) { return }
+  for number in numbers {
+    if number.is_integer { @add_flaw(number.path, :may_be_a_count) }
   }
 }
 

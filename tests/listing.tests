@@ -106,7 +106,7 @@ Yards is Measured { size as unit(:length, "yd") }
 
 data Bare { size: F64 }
 
-data Spans { pair: (F64, Text, Int?), grid: List<[F32; 2]> }
+data Spans { pair: (F64, Text, F32?), grid: List<[F32; 2]> }
 Spans is Measured { pair as unit(:length, "yd").at_least(1.0), grid as count }
 
 test "the paths and their order are those of a refusal for missing units" {

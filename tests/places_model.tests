@@ -36,10 +36,18 @@ fn exactly(thousandths: Int, source: Scale, target: Scale) -> Exact {
   }
 }
 
-data Readings { length: (F64, Thousandths, Int), heat: (F64, Thousandths, Int) }
+data Length<N> { value: N }
+data Heat<N> { value: N }
 
-Readings is Measured {
-  length as unit(:length, "m"), heat as unit(:temperature, "K")
+Length<N: Measured> is Measured { value as unit(:length, "m") }
+Heat<N: Measured> is Measured { value as unit(:temperature, "K") }
+
+fn as_lengths(numbers: (F64, Thousandths, Int)) -> (Length<(F64, Thousandths)>, Length<Int>) {
+  (Length { value: (numbers.0, numbers.1) }, Length { value: numbers.2 })
+}
+
+fn as_heats(numbers: (F64, Thousandths, Int)) -> (Heat<(F64, Thousandths)>, Heat<Int>) {
+  (Heat { value: (numbers.0, numbers.1) }, Heat { value: numbers.2 })
 }
 
 // The float and the Decimal are `n` thousandths, and the whole number is `n`.
@@ -63,9 +71,8 @@ test "a length is rounded as exact arithmetic rounds it" (drawn: i16) {
 
   // Multiples of 127 often come out as halves in inches and feet.
   for n in [Int(drawn), drawn / 127 * 127] {
-    readings = Readings { length: given(n), heat: given(0) }
-    expect convert(readings, from, to, places: Places(places)).length
-      == expected(n, source, target, places)
+    expect convert(as_lengths(given(n)), from, to, places: Places(places))
+      == as_lengths(expected(n, source, target, places))
   }
 }
 
@@ -74,9 +81,8 @@ test "a temperature is rounded as exact arithmetic rounds it" (drawn: i16) {
   from = si.using(:temperature, source.name)
   to = si.using(:temperature, target.name).using(:mass, "g")
   for n in [Int(drawn), Int(drawn) * 50, 273_150 + Int(drawn)] {
-    readings = Readings { length: given(0), heat: given(n) }
-    expect convert(readings, from, to, places: Places(places)).heat
-      == expected(n, source, target, places)
+    expect convert(as_heats(given(n)), from, to, places: Places(places))
+      == as_heats(expected(n, source, target, places))
   }
 }
 

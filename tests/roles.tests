@@ -147,9 +147,16 @@ type Cut = plain | slot(width: F64, depth: F32)
 
 Cut is Measured { slot as unit(:length, "ft").role("fine") }
 
-data Jig { spans: (Int, List<[F64?; 1]>), by_name: Map<Text, Box<Positive>>, cut: Cut, base: F64 }
+data Jig {
+  reach: Int,
+  spans: (F32, List<[F64?; 1]>),
+  by_name: Map<Text, Box<Positive>>,
+  cut: Cut,
+  base: F64,
+}
 
 Jig is Measured {
+  reach as unit(:length, "ft").role("fine").at_least(0.0)
   spans as unit(:length, "ft").role("fine").at_least(0.0)
   by_name as unit(:length, "ft").role("fine")
   base as unit(:length, "ft")
@@ -157,7 +164,8 @@ Jig is Measured {
 
 fn jig(size: Positive) -> Jig {
   Jig {
-    spans: (size.to_int() else panic("a whole size"), [[size]]),
+    reach: size.to_int() else panic("a whole size"),
+    spans: (F32(size), [[size]]),
     by_name: Map.of_pairs([(Text("a"), Box.of(size))]),
     cut: :slot(width: size, depth: F32(size)),
     base: 2.0,
