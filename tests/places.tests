@@ -268,3 +268,44 @@ test "a float that's too small for its new unit rounds to zero, unless it may be
   expect reported(() => convert(wrong, as_declared, si, places: 9)).map(bad => bad.path)
     == ["depth"]
 }
+
+data Gap<N> { gap: N }
+Gap<N: Measured> is Measured { gap as unit(:length, "mm").at_least(1.0) }
+
+data Clearances { free: List<F64>, overlap: F64, dose: F64 }
+
+Clearances is Measured {
+  free as unit(:length, "mm").at_least(0.0)
+  overlap as unit(:length, "mm").at_most(-1.0)
+  dose as unit(:mass, "mg").at_least(1.0)
+}
+
+const gaps: List<F64> = [2.0, 2.6, 40.0, 500.0, 700.0]
+
+test "a value that would round to a zero that's out of range gets the places that it needs" {
+  expect convert(Gap { gap: gaps }, as_declared, si, places: 0).gap
+    == [0.002, 0.003, 0.04, 0.5, 1.0]
+  expect convert(Gap<Thousandths> { gap: 2 }, as_declared, si, places: 0).gap == 0.002
+
+  clearances = Clearances { free: gaps, overlap: -2.0, dose: 5.0 }
+  expect convert(clearances, as_declared, si, places: 0)
+    == Clearances { free: [0.0, 0.0, 0.0, 0.0, 1.0], overlap: -0.002, dose: 0.000005 }
+  expect convert(clearances, as_declared, si, places: 2).dose == 0.000005
+}
+
+data Trace { size: F64 }
+Trace is Measured { size as unit(:length, "nm").at_least(0.1) }
+
+test "if its field has too few places for that, it's converted as it is without places" {
+  expect refusal(() => convert(Gap { gap: 2 }, as_declared, si, places: 0))
+    == "gap: the field can't hold 0.002"
+  expect convert(Trace { size: 0.375 }, as_declared, si, places: 9)
+    == convert(Trace { size: 0.375 }, as_declared, si)
+}
+
+data Shim { width: F64 }
+Shim is Measured { width as unit(:length, "mm").at_most(50.0) }
+
+test "a value that would round past its only end still goes the other way" {
+  expect convert(Shim { width: 50.0 }, as_declared, si.using(:length, "in"), places: 1).width == 1.9
+}
