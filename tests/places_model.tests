@@ -117,13 +117,14 @@ data Gap<N> { width: N }
 Gap<N: Measured> is Measured { width as unit(:length, "own").between(-1.2, -1.0) }
 
 // The number in the range that's nearest to the amount, among those with the fewest places from
-// `first` to `last`. It's returned as its digits and its places.
+// `first` to `last`. Places at which the amount is nearest to a zero that's out of range don't
+// count. It's returned as its digits and its places.
 fn nearest_inside(amount: Exact, low: Exact, high: Exact, first: Int, last: Int) -> (Int, Int)? {
   for places in first..=last {
     (least, most) = (low.in_steps(places, :ceiling), high.in_steps(places, :floor))
-    if least <= most {
-      return (amount.in_steps(places, :half_even).clamp(least, most), places)
-    }
+    nearest = amount.in_steps(places, :half_even)
+    if nearest == 0 and not (least <= 0 <= most) { continue }
+    if least <= most { return (nearest.clamp(least, most), places) }
   }
 
   none
@@ -159,6 +160,72 @@ test "a value is reported if it's outside its range, and otherwise stays inside"
       expect reported(() => converted(decimal, to, factor, places))[0].problem is :does_not_fit(_)
     }
   }
+}
+
+// Only one of these has a number at a time.
+data Spans<N> { above: N? = none, below: N? = none, tight: N? = none, free: N? = none }
+
+Spans<N: Measured> is Measured {
+  above as unit(:length, "own").between(1.0, 1000.0)
+  below as unit(:length, "own").between(-1000.0, -1.0)
+  tight as unit(:length, "own").between(1.0, 5.0)
+  free as unit(:length, "own").between(0.0, 1000.0)
+}
+
+table Span | low: Int | high: Int {
+  above    | 1        | 1000
+  below    | -1000    | -1
+  tight    | 1        | 5
+  free     | 0        | 1000
+}
+
+// Returns none if the number is refused.
+fn in_span<N: Measured>(take number: N, span: Span, own: Scale, target: Scale, places: Int?) -> N? {
+  spans: Spans<N> = match span {
+    :above => Spans { above: number }
+    :below => Spans { below: number }
+    :tight => Spans { tight: number }
+    :free => Spans { free: number }
+  }
+
+  factor = Factor { dimension: :length, times: F64(own.times), over: F64(own.over) }
+  answer = convert(
+    spans,
+    as_declared,
+    si.using(:length, target.name),
+    name => if name == "own" { factor } else { none },
+    places.map(asked => Places(asked)),
+  ) catch _ {
+    return none
+  }
+
+  answer.above else answer.below else answer.tight else answer.free
+}
+
+test "a value that's small in its new unit is rounded as the model says, and never doubles" (
+  size: Millimetres,
+  drawn: u16,
+) {
+  own = Scale { name: "own", times: size, over: each(1000, 10.pow(7), 10.pow(11)) }
+  (span, target, places) = (each(Span.all), each(lengths), each(0, 2))
+  (low, high) = (exactly(span.low * 1000, own, target), exactly(span.high * 1000, own, target))
+  n = span.low + drawn % (span.high - span.low + 1)
+  amount = exactly(n * 1000, own, target)
+
+  float = in_span(F64(n), span, own, target, places) else panic("a float is never refused")
+  unrounded = in_span(F64(n), span, own, target, none) else panic("a float is never refused")
+  expect float.abs() <= 2.0 * unrounded.abs()
+  expect float
+    == if nearest_inside(amount, low, high, places, 9) is some((digits, kept)) {
+      F64.from_decimal(digits, -kept)
+    } else {
+      unrounded
+    }
+
+  expect in_span(Thousandths.units(n * 1000), span, own, target, places)?.units
+    == nearest_inside(amount, low, high, places, 3)
+      .map(((digits, kept)) => digits * 10.pow(3 - kept))
+  expect in_span(n, span, own, target, places) == nearest_inside(amount, low, high, 0, 0)?.0
 }
 
 fn converted<T: Measured>(record: T, to: units.System, own: Factor, places: Int) -> T
