@@ -28,7 +28,8 @@
 - NaN and the infinities pass through a field that has no range. NaN is outside every range.
 - An integer or a Decimal that has more than about 13 digits, before or after a change of unit, is reported, since its last digit couldn't be trusted. With places, digits are only counted down to the place that it's rounded to.
 - A range is checked before rounding, so a value outside it is reported even if it would round into it.
-- If the nearest rounded number is outside the range, the one on the value's other side is used. If both are, the value gets the fewest extra places that keep it inside, up to its field's own, or 9 for a float. Failing that, it's converted as it would be without places.
+- If the nearest rounded number is zero and the range leaves out zero, the value gets the fewest extra places at which its nearest isn't zero, and is rounded to those as usual. The next rule's limit on places applies, and so does what it does failing that.
+- If the nearest rounded number is otherwise outside the range, the one on the value's other side is used. If both are, the value gets the fewest extra places that keep it inside, up to its field's own, or 9 for a float. Failing that, it's converted as it would be without places.
 - A number counts as half way if it's within the margin that the end of a range has after a change of unit, so about 14 digits, or 7 for an F32. One that's so long that it's also within that margin of a rounded number just goes to the nearest. A Decimal whose unit doesn't change is rounded exactly, however long it is.
 - A type's own `where` applies to the bare converted number, after any rounding, and isn't converted as a declared range is. A value that breaks it is reported with its path, unless a value inside it was reported already.
 - In a system, a field is in the unit for its dimension and role, if there is one. Otherwise it's in its dimension's unit, so a field that's declared in mm becomes metres in `si`. A field that the system has neither for is refused, unless the system was made from `as_declared`.

@@ -109,12 +109,17 @@ fn rounded<N: Numeric>(number: N, route: Route, declared: Range) -> N? fails Val
   admitted = admit(number, converted, route, declared)
 
   // The first try is the answer unless it leaves the range. Only a range that lies between two
-  // steps needs more places.
+  // steps, or leaves out a zero that the amount is nearest to, needs more places.
   first: FieldPlaces = min(Int(asked), N.max_places())
   for places in first..=N.max_places() {
     for way in Way.all {
       stored = round_once(number, admitted, route, places, way) else fail :does_not_fit(converted)
-      if not stays_in_range(stored, route, declared) { continue }
+      if not stays_in_range(stored, route, declared) {
+        // The step on the amount's other side could be many times its size.
+        if way is :nearest and stored.to_float() == 0.0 { break }
+        continue
+      }
+
       if not is_near(stored, converted, route, first) { panic("rounding moves less than a place") }
       return stored
     }
