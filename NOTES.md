@@ -5,7 +5,7 @@
 2. My text, flags and counts, the lengths of my arrays and the presence of my optional members are the same after conversion as before.
 3. Converting my record into the system that it's already in gives me an equal record, even if I ask for places.
 4. If any numeric field has no declaration, nothing is converted, and I'm told the paths of exactly those fields.
-5. A value outside its field's range is reported with its path, and one inside it is never reported, whatever the units and the places. Rounding never takes a value out of its range.
+5. A value outside its field's range is reported with its path, and one inside it is never reported, whatever the units and the places. Rounding never takes a value out of its range, and a rounded value is never reported as out of range when I convert it back.
 6. A number that its field can't hold after conversion is reported, and never cut to fit. It's only rounded if I ask for places.
 7. If my record converts, no field that declares a unit was left in the old system, and no declared range went unchecked, in any type that the package can look inside.
 8. The unit that the list gives for a field is the one that a conversion to that system leaves its numbers in, and that a conversion from that system reads them in.
@@ -30,6 +30,7 @@
 - A range is checked before rounding, so a value outside it is reported even if it would round into it.
 - If the nearest rounded number is zero and the range leaves out zero, the value gets the fewest extra places at which its nearest isn't zero, and is rounded to those as usual. The next rule's limit on places applies, and so does what it does failing that.
 - If the nearest rounded number is otherwise outside the range, the one on the value's other side is used. If both are, the value gets the fewest extra places that keep it inside, up to its field's own, or 9 for a float. Failing that, it's converted as it would be without places.
+- A rounded decimal only gets an F64's margin at the ends of its range, even in an F32's field. It counts as outside if a conversion back to the source would report it.
 - A number counts as half way if it's within the margin that the end of a range has after a change of unit, so about 14 digits, or 7 for an F32. One that's so long that it's also within that margin of a rounded number just goes to the nearest. A Decimal whose unit doesn't change is rounded exactly, however long it is.
 - A type's own `where` applies to the bare converted number, after any rounding, and isn't converted as a declared range is. A value that breaks it is reported with its path, unless a value inside it was reported already.
 - In a system, a field is in the unit for its dimension and role, if there is one. Otherwise it's in its dimension's unit, so a field that's declared in mm becomes metres in `si`. A field that the system has neither for is refused, unless the system was made from `as_declared`.

@@ -37,6 +37,12 @@ fn compare_zeros(source: F64, target: F64) -> (F64, F64) {
   if (source - target).abs() < 1e-15 * common { (0.0, 0.0) } else { (source - target, common) }
 }
 
+// Gives the same answers as the conversion between the same two factors the other way round.
+pub fn Conversion.inverse(self) -> Conversion {
+  :linear(times, plus, over, shared) = self else return :unchanged
+  :linear(times: over, plus: -plus, over: times, shared: shared * over / times)
+}
+
 pub fn Conversion.shared(self) -> F64 {
   if self is :linear(_, _, _, shared) { shared } else { 0.0 }
 }

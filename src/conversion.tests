@@ -137,3 +137,16 @@ test "a value converts as accurately at any size, unless it's reported as lost" 
     }
   }
 }
+
+test "an inverse gives just what the conversion the other way round does" (
+  value: i32,
+  sizes: (u32, u32),
+  zeros: (i32, i32),
+) {
+  one = Factor { dimension: :length, times: F64(sizes.0) + 0.1, plus: F64(zeros.0), over: 7.0 }
+  other = Factor { dimension: :length, times: F64(sizes.1) + 0.1, plus: F64(zeros.1), over: 0.3 }
+  inverse = (between(one, other) else panic("no conversion")).inverse()
+  back = between(other, one) else panic("no conversion")
+  expect inverse.apply(F64(value) / 100.0) == back.apply(F64(value) / 100.0)
+  expect (inverse.shared() - back.shared()).abs() <= 1e-15 * back.shared()
+}

@@ -1,6 +1,6 @@
 // Converts the number in one field.
 
-import ./conversion { is_normal }
+import ./conversion { Conversion, is_normal }
 import ./failure { ValueProblem }
 import ./promises
 import ./ranges { Range, Slack }
@@ -62,7 +62,7 @@ pub fn convert<N: Numeric>(number: N, route: Route, declared: Range) -> N fails 
       if route.for_values.loses(value) { fail :does_not_fit(converted) }
     }
 
-    admitted = admit(number, converted, route, declared)
+    admitted = admit(number, converted, route, declared.converted(route.for_range))
   }
 
   if route.for_values is :unchanged { return number }
@@ -106,17 +106,20 @@ fn rounded<N: Numeric>(number: N, route: Route, declared: Range) -> N? fails Val
   converted = route.for_values.apply(value)
   if not converted.is_finite() { return none }
   if route.for_values.loses(value) and not is_surely_inside(value, route, declared) { return none }
-  admitted = admit(number, converted, route, declared)
+  range = declared.converted(route.for_range)
+  admitted = admit(number, converted, route, range)
 
   // The first try is the answer unless it leaves the range. Only a range that lies between two
   // steps, or leaves out a zero that the amount is nearest to, needs more places.
   first: FieldPlaces = min(Int(asked), N.max_places())
   for places in first..=N.max_places() {
     for way in Way.all {
-      stored = round_once(number, admitted, route, places, way) else fail :does_not_fit(converted)
-      if not stays_in_range(stored, route, declared) {
+      (decimal, stored) =
+        round_once(number, admitted, route, places, way) else fail :does_not_fit(converted)
+      is_in_range = range.includes(decimal) or only_seems_outside(decimal, route, declared)
+      if not (is_in_range and stays_in_range(stored, route, range)) {
         // The step on the amount's other side could be many times its size.
-        if way is :nearest and stored.to_float() == 0.0 { break }
+        if way is :nearest and decimal == 0.0 { break }
         continue
       }
 
@@ -128,18 +131,27 @@ fn rounded<N: Numeric>(number: N, route: Route, declared: Range) -> N? fails Val
   none
 }
 
-// `amount` is the number in its target unit. Returns none if the result is beyond the type's
-// limits.
-fn round_once<N: Numeric>(number: N, amount: F64, route: Route, places: FieldPlaces, way: Way) -> N?
-    fails ValueProblem {
+// `amount` is the number in its target unit. Returns the rounded decimal as an F64 and as an N, or
+// none if it's beyond the type's limits.
+inline fn round_once<N: Numeric>(
+  number: N,
+  amount: F64,
+  route: Route,
+  places: FieldPlaces,
+  way: Way,
+) -> (F64, N)? fails ValueProblem {
   has_steps = N.precision() is :steps(_)
-  if has_steps and route.for_values is :unchanged { return number.round_exactly(places, way) }
+  if has_steps and route.for_values is :unchanged {
+    exact = try number.round_exactly(places, way)
+    return (exact.to_float(), exact)
+  }
 
   slack = rounding_slack(route, N.precision())
-  stored = try N.nearest(rounding.round(amount, places, way, slack.at(amount)))
+  decimal = rounding.round(amount, places, way, slack.at(amount))
+  stored = try N.nearest(decimal)
   error = max(slack.at(number.to_float()), slack.at(amount))
   if has_steps and error > rounding.step(places) / 10.0 { fail :too_many_digits }
-  stored
+  (decimal, stored)
 }
 
 // A value that has all but vanished has too few digits left to be compared with an end near zero.
@@ -156,17 +168,30 @@ fn is_near<N: Numeric>(stored: N, amount: F64, route: Route, places: FieldPlaces
 }
 
 // Whether a result would be accepted by a conversion from the target system to itself.
-fn stays_in_range<N: Numeric>(stored: N, route: Route, declared: Range) -> Bool {
+inline fn stays_in_range<N: Numeric>(stored: N, route: Route, range: Range) -> Bool {
   staying = Route { target_unit: "", for_values: :unchanged, for_range: route.for_range }
-  _ = admit(stored, stored.to_float(), staying, declared) catch _ { return false }
+  _ = admit(stored, stored.to_float(), staying, range) catch _ { return false }
   true
 }
 
-// Returns the converted value if it's in the range, or an end that it only misses by rounding.
-// Without `inline`, a list with a range takes longer.
-inline fn admit<N: Numeric>(number: N, converted: F64, route: Route, declared: Range) -> F64
+// Whether a rounded decimal that's outside the range only misses it by a conversion's error. That's
+// an F64's margin, since storing the decimal can use up an F32's. On a scale with an offset, the
+// way back to the source can allow just half as much as the target does.
+fn only_seems_outside(decimal: F64, route: Route, declared: Range) -> Bool {
+  if not stays_in_range(decimal, route, declared.converted(route.for_range)) { return false }
+  for_range = route.for_range_back else return true
+  back = Route { target_unit: "", for_values: route.for_values.inverse(), for_range }
+  _ = admit(decimal, back.for_values.apply(decimal), back, declared.converted(for_range)) catch _ {
+    return false
+  }
+
+  true
+}
+
+// Returns the converted value if it's in the converted range, or an end that it only misses by
+// rounding. Without `inline`, a list with a range takes longer.
+inline fn admit<N: Numeric>(number: N, converted: F64, route: Route, range: Range) -> F64
     fails ValueProblem {
-  range = declared.converted(route.for_range)
   if not (route.is_exact() and only_rounds_into(number, range)) {
     // The slack takes two divisions to work out, and few numbers need it.
     if range.includes(converted) { return converted }

@@ -14,6 +14,9 @@ pub data Route {
   for_values: Conversion,
   for_range: Conversion,
   places: Places? = none,
+
+  // With places, this is the `for_range` of the route back to the source, if there is one.
+  for_range_back: Conversion? = none,
 }
 
 // Whether values are neither converted nor rounded.
@@ -68,11 +71,13 @@ pub spec fn route_of(
 ) -> Route? {
   source_unit = try source.unit_for(unit)
   target_unit = try target.unit_for(unit)
+  rounds_to = if source == target { none } else { places }
   Route {
     target_unit: target_unit.name,
     for_values: try link_of(source_unit, target_unit, lookup),
     for_range: try link_of(unit, target_unit, lookup),
-    places: if source == target { none } else { places },
+    places: rounds_to,
+    for_range_back: if rounds_to is none { none } else { link_of(unit, source_unit, lookup) },
   }
 }
 
@@ -145,12 +150,12 @@ pub fn plan(
     }
 
     unit = field.declaration.unit else continue
-    planned = route(unit, source, target, edit answers, lookup) catch problem {
+    planned = route(unit, source, target, rounds_to, edit answers, lookup) catch problem {
       bad.push(BadField { path: field.path, problem })
       continue
     }
 
-    routes.put(unit, Route { ..planned, places: rounds_to })
+    routes.put(unit, planned)
   }
 
   if not bad.is_empty() { fail :bad_fields(bad) }
@@ -168,14 +173,17 @@ fn route(
   unit: Unit,
   source: System,
   target: System,
+  places: Places?,
   edit answers: Answers,
   lookup: readonly fn(Str) -> Factor?,
 ) -> Route fails FieldProblem {
-  claim if succeeds and identical(source, target) { result.for_values is :unchanged }
+  proved require places is none or source != target
+
+  claim if succeeds and identical(source, target) { result.is_still() }
   claim if are_current(old answers, lookup) {
     are_current(answers, lookup)
       and identical(
-        route_of(unit, source, target, lookup, none),
+        route_of(unit, source, target, lookup, places),
         if succeeds { some(result) } else { none },
       )
   }
@@ -185,31 +193,30 @@ fn route(
     fail :unknown_role(dimension: unit.dimension, role: role)
   }
 
-  _ = factor(unit, edit answers, lookup)
+  declared_factor = factor(unit, edit answers, lookup)
   source_unit = source.unit_for(unit) else fail :not_in_system(unit.dimension)
   target_unit = target.unit_for(unit) else fail :not_in_system(unit.dimension)
+  source_factor = factor(source_unit, edit answers, lookup)
+  target_factor = factor(target_unit, edit answers, lookup)
   Route {
     target_unit: target_unit.name,
-    for_values: link(source_unit, target_unit, edit answers, lookup),
-    for_range: link(unit, target_unit, edit answers, lookup),
+    for_values: link(source_unit, source_factor, target_unit, target_factor)
+      else fail :too_far_apart(source_unit.name, target_unit.name),
+    for_range: link(unit, declared_factor, target_unit, target_factor)
+      else fail :too_far_apart(unit.name, target_unit.name),
+    places,
+    for_range_back: if places is none {
+      none
+    } else {
+      link(unit, declared_factor, source_unit, source_factor)
+    },
   }
 }
 
-fn link(
-  source: Unit,
-  target: Unit,
-  edit answers: Answers,
-  lookup: readonly fn(Str) -> Factor?,
-) -> Conversion fails FieldProblem {
-  claim if are_current(old answers, lookup) {
-    are_current(answers, lookup)
-      and identical(link_of(source, target, lookup), if succeeds { some(result) } else { none })
-  }
-
-  source_factor = factor(source, edit answers, lookup)
-  if source.name == target.name and source.dimension == target.dimension { return :unchanged }
-  conversion.between(source_factor, factor(target, edit answers, lookup))
-    else fail :too_far_apart(source.name, target.name)
+// The two units are of one dimension.
+fn link(source: Unit, source_factor: Factor, target: Unit, target_factor: Factor) -> Conversion? {
+  if source.name == target.name { return :unchanged }
+  conversion.between(source_factor, target_factor)
 }
 
 fn factor(unit: Unit, edit answers: Answers, lookup: readonly fn(Str) -> Factor?) -> Factor
