@@ -16,6 +16,7 @@
 
 ## Other rules
 - A range is written in its field's declared unit, and is converted with the value. So 0 to 100 m allows 300 ft, and a report gives the value and the range in feet, or whatever that field's own target unit is. The list of units gives the same range.
+- A report quotes a value in an unchanged unit as its own type has it, even if its range is declared in another unit. The range's ends are always printed as F64s, and a Decimal under a millionth has an exponent, as a float does.
 - An integer isn't a count unless it says so, or an `Untouched` mark covers it.
 - A value out of range fails the whole call, even if the record is already in the target system.
 - A remainder past the 14th digit isn't a cut. So an Int of 23,019,135 lb becomes 10,441,304 kg, though it's 0.00000005 kg less than that. At 13 digits, a whole number of pounds can pass as whole kilograms and be 0.04 kg out.

@@ -24,7 +24,11 @@ pub type FieldProblem =
   | may_be_a_count  // It's a whole number, and its unit also reaches a float or a Decimal.
 
 // The path has each index, as in `probes[2].depth`.
-pub data BadValue { path: Text, problem: ValueProblem }
+pub data BadValue {
+  path: Text,
+  problem: ValueProblem,
+  digits: Text? = none,  // A value that's out of range in its own unit, if no F64 prints as it.
+}
 
 pub type ValueProblem =
   // The value and the range are both in `unit`, the converted one. It's empty for a count.
@@ -38,7 +42,7 @@ Failure is Shown {
     match self {
       :missing_units(paths) => "no unit is declared for {paths.map(name_of).join(", ")}"
       :bad_fields(fields) => fields.map(field => located(field.path, field.problem)).join("; ")
-      :bad_values(values) => values.map(value => located(value.path, value.problem)).join("; ")
+      :bad_values(values) => values.map(message_of).join("; ")
     }
   }
 }
@@ -46,6 +50,22 @@ Failure is Shown {
 // The value that was passed has an empty path.
 fn name_of(path: Str) -> Str {
   if path.is_empty() { "the value" } else { path }
+}
+
+fn message_of(bad: BadValue) -> Text {
+  if bad.digits is some(digits) and bad.problem is :out_of_range(_, range, unit) {
+    return located(bad.path, should_be(digits, range, unit))
+  }
+
+  located(bad.path, bad.problem)
+}
+
+fn should_be(value: any Shown, range: Range, unit: Str) -> Text {
+  if unit.is_empty() {
+    "{value} should be {range}"
+  } else {
+    "{value} {unit} should be {range} {unit}"
+  }
 }
 
 fn located(path: Str, problem: any Shown) -> Text {
@@ -73,8 +93,7 @@ FieldProblem is Shown {
 ValueProblem is Shown {
   fn text(self) -> Text {
     match self {
-      :out_of_range(value, range, "") => "{value} should be {range}"
-      :out_of_range(value, range, unit) => "{value} {unit} should be {range} {unit}"
+      :out_of_range(value, range, unit) => should_be(value, range, unit)
       :does_not_fit(value) if value == 0.0 => "the field can't hold a value so near zero"
       :does_not_fit(value) => "the field can't hold {value}"
       :too_many_digits => "it has too many digits to convert exactly"

@@ -166,7 +166,7 @@ every Numeric is Measured {
   // Without `inline`, a conversion takes 30% longer.
   inline fn converted(self, at: Spot, edit bad: List<BadValue>) -> Self {
     numbers.convert(self, at.route, at.range) catch problem {
-      bad.push(at.report(problem))
+      bad.push(at.report_number(problem, @quote()))
       self
     }
   }

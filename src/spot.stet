@@ -2,6 +2,7 @@
 
 import ./declaration { Declaration }
 import ./failure { BadValue, ValueProblem }
+import ./numbers { Quote }
 import ./ranges { Range }
 import ./routes { Route, Routes, change_nothing, no_unit }
 import ./scope { Scope, bracketed, dotted }
@@ -81,6 +82,21 @@ fn Spot.inner(self, step: Step) -> Spot {
 
 pub fn Spot.report(self, take problem: ValueProblem) -> BadValue {
   BadValue { path: @path(), problem }
+}
+
+// A number that's out of range in an unchanged unit is quoted as its own type has it. This isn't
+// generic, since a smaller copy would be inlined, and a list of F32s would take twice as long.
+pub fn Spot.report_number(self, take problem: ValueProblem, quote: Quote) -> BadValue {
+  var bad = @report(problem)
+  if @route.for_values is :unchanged and edit bad.problem is :out_of_range(value, _, _) {
+    match quote {
+      :as_float => {}
+      :narrow(number) => value = number.shortest_f64()
+      :long(digits) => if digits != "{value}" { bad.digits = digits }
+    }
+  }
+
+  bad
 }
 
 fn Spot.path(self) -> Text {

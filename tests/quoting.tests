@@ -100,3 +100,9 @@ test "a value whose unit changes is quoted as it was converted" {
   expect refusal(() => convert(Short { x: (1 << 53) + 1 }, as_declared, si.using(:length, "km")))
     == "x: 9007199254740.992 km should be at most 0.001 km"
 }
+
+test "a report only has digits of its own if its F64 would misquote them" {
+  counts = [Tally { n: 10.pow(16) }, Tally { n: 10.pow(16) + 1 }]
+  expect reported(() => convert(counts, as_declared, si)).map(bad => bad.digits)
+    == [none, "10000000000000001"]
+}
