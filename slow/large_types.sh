@@ -1,0 +1,66 @@
+#!/bin/sh
+# No record here has more than 8 fields, so the claims of Measured are proved in full, unless a
+# variant holds too many values. This checks those proofs for each kind of large type, inside each
+# kind of member.
+set -eu
+
+package=$PWD
+folder=$(mktemp -d)
+trap 'rm -rf "$folder"' EXIT
+cd "$folder"
+stet new user tool empty
+cd user
+stet add "$package" lab/units
+rm -f src/*.tests
+
+# Prints $2 once for each number up to $1, with that number in place of N.
+numbered() {
+  for n in $(seq "$1"); do echo "$2" | sed "s/N/$n/g"; done
+}
+
+# Prints records that are called $1 and a level, from 0 to $3. Each has $2 fields of the level below,
+# or of floats.
+nested() {
+  echo "data ${1}0 { $(numbered "$2" 'fN: F64,' | tr '\n' ' ') }"
+  echo "${1}0 is Measured {"
+  numbered "$2" '  fN as unit(:length, "m").at_least(0.0)'
+  echo "}"
+  for level in $(seq "$3"); do
+    echo "data $1$level { $(numbered "$2" "fN: $1$((level - 1))," | tr '\n' ' ') }"
+  done
+}
+
+# Prints a variant called $1, which has $2 cases that each hold $3 floats.
+variant() {
+  echo "type $1 ="
+  numbered "$2" "  | caseN($(numbered "$3" 'F64,' | tr -d '\n'))"
+  echo "$1 is Measured {"
+  numbered "$2" '  caseN as unit(:length, "in").at_least(0.0)'
+  echo "}"
+}
+
+cat > src/main.stet <<END
+import lab/units { Measured, unit }
+
+type Plain =
+$(numbered 300 '  | caseN')
+
+$(nested Broad 8 3)
+$(nested Deep 2 11)
+$(variant Covered 25 8)
+$(variant Long 300 1)
+$(variant Full 40 8)
+
+type Choice<T> = nothing | one(T) | two(Bool, T)
+data Members<T> { a: List<T>, b: [T; 2], c: Map<Text, T>, d: (T?, Box<T>), e: Choice<T> }
+
+fn try_in_each<T: Measured>() {
+  Console.print("{units.convert(List<Members<T>>(), units.si, units.us_customary).size}")
+}
+
+fn main() {
+$(for name in Plain Broad3 Deep11 Covered Long Full; do echo "  try_in_each<$name>()"; done)
+}
+END
+
+stet prove
