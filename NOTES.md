@@ -50,6 +50,6 @@
 - Unless it's inside an `Untouched` type, a Deque, a Heap or a type that can't be looked inside doesn't compile as part of a record to convert. Nor does a Map or a Set whose keys aren't Untouched: bare numbers and tuples can't be keys, and a type of the caller's own needs that line.
 - These limits of size stand:
   - The build and each call do work for every path through the type. With 24,000 paths a call takes 4 ms, whatever the record holds. Ten record types that each contain all the others don't build. Paths inside an `Untouched` type count only in the build, and only if the type is refused for what a mark hides.
-  - A record that's nested 100,000 deep converts, and one that's 200,000 deep panics. One that contains itself through a fixed-size array takes time by the square of its depth.
+  - A record of a few numbers that's nested 100,000 deep converts, and one that's 200,000 deep panics. Others can panic sooner. One that contains itself through a fixed-size array, or is refused for its type's own `where`, takes time by the square of its depth.
   - A value that's shared through `Frozen` is converted once for each use, and the results aren't shared.
-  - A record type of 960 fields stops its user's `stet prove`.
+  - A record type of 960 fields stops its user's `stet prove`, and a variant of thousands of cases may. One of 300 cases doesn't, and nor do 8 by 8 by 8 nested floats.

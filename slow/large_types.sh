@@ -1,7 +1,6 @@
 #!/bin/sh
-# No record here has more than 8 fields, so the claims of Measured are proved in full, unless a
-# variant holds too many values. This checks those proofs for each kind of large type, inside each
-# kind of member.
+# A user's proofs have to go through for each kind of large type, inside each kind of member. The
+# claims about numbers cover Plain, Broad, Deep and Covered, and leave out the rest.
 set -eu
 
 package=$PWD
@@ -50,6 +49,8 @@ $(nested Deep 2 11)
 $(variant Covered 25 8)
 $(variant Long 300 1)
 $(variant Full 40 8)
+$(variant WideCase 1 150)
+$(nested Wide 480 0)
 
 type Choice<T> = nothing | one(T) | two(Bool, T)
 data Members<T> { a: List<T>, b: [T; 2], c: Map<Text, T>, d: (T?, Box<T>), e: Choice<T> }
@@ -59,7 +60,9 @@ fn try_in_each<T: Measured>() {
 }
 
 fn main() {
-$(for name in Plain Broad3 Deep11 Covered Long Full; do echo "  try_in_each<$name>()"; done)
+$(for name in Plain Broad3 Deep11 Covered Long Full WideCase Wide0; do
+  echo "  try_in_each<$name>()"
+done)
 }
 END
 

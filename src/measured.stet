@@ -36,10 +36,13 @@ pub trait Measured: Inspected + Owned + Copy reads, builds {
   internal spec has_shape_of(self, other: Self) -> Bool
 
   // Whether `other` has a right answer for each of this value's numbers, and differs in nothing
-  // else.
+  // else. It's `opaque` for records, tuples and variants, or a proof about one type would be as
+  // large as all the types inside it.
   internal spec converts_to(self, other: Self, scope: Scope) -> Bool
 
-  // Whether the search finds what it's looking for anywhere in this value.
+  // Whether the search finds what it's looking for anywhere in this value. Its walk is `opaque`
+  // too, but not its test of a type's size, which the prover has to see before it tries anything
+  // else.
   internal spec contains(self, scope: Scope, search: Search) -> Bool
 }
 
@@ -55,6 +58,18 @@ fn make_survey<T: Measured>() -> Survey {
 // The claims about a value's numbers leave out one that holds a record, a tuple or a case with more
 // fields than this. At twice as many the prover can give up, which would stop the user's release.
 const max_fields = 8
+
+// They also leave out a variant whose cases hold more values than this in all. At 300 the prover
+// gives up.
+const max_values = 200
+
+const values_in<V: variant of Measured>: Int = count_values<V>()
+
+fn count_values<V: variant of Measured>() -> Int {
+  var total = 0
+  for case in V { total += case.size }
+  total
+}
 
 pub spec fn is_wide<T: Measured>(value: T, scope: Scope) -> Bool {
   value.contains(scope, :wide_record)
@@ -223,6 +238,21 @@ List<T: Measured> is Measured {
       invariant is_wide(self, at.scope()) or is_fair(self, at.scope(), old bad, bad)
       invariant is_wide(self, at.scope())
         or every i in 0..index { reports_all(self[i], at.scope().item("{i}"), bad) }
+      invariant items.size == index and bad.size >= (old bad).size
+      invariant if bad.size == (old bad).size {
+        every i in 0..index { self[i].has_shape_of(items[i]) }
+      }
+
+      invariant if at.is_still() { identical(items[..], self[..index]) }
+      invariant if not is_wide(self, at.scope()) and bad.size == (old bad).size {
+        every i in 0..index { self[i].converts_to(items[i], at.scope().item("{i}")) }
+      }
+
+      invariant if not is_wide(self, at.scope())
+          and at.is_still()
+          and is_in_range(self, at.scope()) {
+        bad.size == (old bad).size
+      }
 
       items.push(item.converted(at.item(index), edit bad))
     }
@@ -386,6 +416,8 @@ every tuple type is Measured {
   }
 
   spec fn converts_to(self, other: Self, scope: Scope) -> Bool {
+    opaque
+
     for part<F> in Self {
       if not self[part].converts_to(other[part], scope.position(part.index)) { return false }
     }
@@ -394,9 +426,14 @@ every tuple type is Measured {
   }
 
   spec fn contains(self, scope: Scope, search: Search) -> Bool {
-    if search is :wide_record and Self.facts.size > max_fields { return true }
+    (search is :wide_record and Self.facts.size > max_fields) or part_contains(self, scope, search)
+  }
+
+  spec fn part_contains(value: Self, scope: Scope, search: Search) -> Bool {
+    opaque
+
     for part<F> in Self {
-      if self[part].contains(scope.position(part.index), search) { return true }
+      if value[part].contains(scope.position(part.index), search) { return true }
     }
 
     false
@@ -439,6 +476,8 @@ every record of Measured is Measured {
   }
 
   spec fn converts_to(self, other: Self, scope: Scope) -> Bool {
+    opaque
+
     for part<F> in Self {
       if not self[part].converts_to(other[part], scope.field(part.name, part.note)) { return false }
     }
@@ -447,9 +486,14 @@ every record of Measured is Measured {
   }
 
   spec fn contains(self, scope: Scope, search: Search) -> Bool {
-    if search is :wide_record and Self.facts.size > max_fields { return true }
+    (search is :wide_record and Self.facts.size > max_fields) or part_contains(self, scope, search)
+  }
+
+  spec fn part_contains(value: Self, scope: Scope, search: Search) -> Bool {
+    opaque
+
     for part<F> in Self {
-      if self[part].contains(scope.field(part.name, part.note), search) { return true }
+      if value[part].contains(scope.field(part.name, part.note), search) { return true }
     }
 
     false
@@ -504,6 +548,8 @@ every variant of Measured is Measured {
   }
 
   spec fn converts_to(self, other: Self, scope: Scope) -> Bool {
+    opaque
+
     match self {
       for case(values) => {
         case(others) = other else return false
@@ -522,7 +568,13 @@ every variant of Measured is Measured {
   }
 
   spec fn contains(self, scope: Scope, search: Search) -> Bool {
-    match self {
+    (search is :wide_record and values_in<Self> > max_values) or case_contains(self, scope, search)
+  }
+
+  spec fn case_contains(value: Self, scope: Scope, search: Search) -> Bool {
+    opaque
+
+    match value {
       for case(values) => {
         if search is :wide_record and case.size > max_fields { return true }
         for part<F> in case {

@@ -52,7 +52,7 @@ pub spec type Search =
   | not_inside           // A number that isn't inside its range.
   | not_inside_at([u8])  // The same, with this path.
   | outside_at([u8])     // A number with this path that's outside its range and the margin.
-  | wide_record          // A record, a tuple or a case with too many fields for the prover.
+  | wide_record          // A record, a tuple, a case or a variant that's too large for the prover.
 
 pub spec fn Scope.finds<N: Numeric>(self, number: N, search: Search) -> Bool {
   match search {
