@@ -40,9 +40,7 @@ pub trait Measured: Inspected + Owned + Copy reads, builds {
   // large as all the types inside it.
   internal spec converts_to(self, other: Self, scope: Scope) -> Bool
 
-  // Whether the search finds what it's looking for anywhere in this value. Its walk is `opaque`
-  // too, but not its test of a type's size, which the prover has to see before it tries anything
-  // else.
+  // Whether the search finds what it's looking for anywhere in this value. It's `opaque` too.
   internal spec contains(self, scope: Scope, search: Search) -> Bool
 }
 
@@ -402,6 +400,9 @@ every tuple type is Measured {
   }
 
   fn converted(self, at: Spot, edit bad: List<BadValue>) -> Self {
+    // Without this, the prover gives up on a very wide one before it looks inside `contains`.
+    prove if Self.facts.size > max_fields { is_wide(self, at.scope()) }
+
     Self { for part<F> => self[part].converted(at.position(part.index), edit bad) } catch _ {
       panic("a tuple has no rules")
     }
@@ -426,14 +427,11 @@ every tuple type is Measured {
   }
 
   spec fn contains(self, scope: Scope, search: Search) -> Bool {
-    (search is :wide_record and Self.facts.size > max_fields) or part_contains(self, scope, search)
-  }
-
-  spec fn part_contains(value: Self, scope: Scope, search: Search) -> Bool {
     opaque
 
+    if search is :wide_record and Self.facts.size > max_fields { return true }
     for part<F> in Self {
-      if value[part].contains(scope.position(part.index), search) { return true }
+      if self[part].contains(scope.position(part.index), search) { return true }
     }
 
     false
@@ -457,6 +455,9 @@ every record of Measured is Measured {
   }
 
   fn converted(self, at: Spot, edit bad: List<BadValue>) -> Self {
+    // Without this, the prover gives up on a very wide one before it looks inside `contains`.
+    prove if Self.facts.size > max_fields { is_wide(self, at.scope()) }
+
     earlier = bad.size
     Self {
       for part<F> => self[part].converted(at.field(part.name, part.note), edit bad)
@@ -486,14 +487,11 @@ every record of Measured is Measured {
   }
 
   spec fn contains(self, scope: Scope, search: Search) -> Bool {
-    (search is :wide_record and Self.facts.size > max_fields) or part_contains(self, scope, search)
-  }
-
-  spec fn part_contains(value: Self, scope: Scope, search: Search) -> Bool {
     opaque
 
+    if search is :wide_record and Self.facts.size > max_fields { return true }
     for part<F> in Self {
-      if value[part].contains(scope.field(part.name, part.note), search) { return true }
+      if self[part].contains(scope.field(part.name, part.note), search) { return true }
     }
 
     false
@@ -571,6 +569,7 @@ every variant of Measured is Measured {
     (search is :wide_record and values_in<Self> > max_values) or case_contains(self, scope, search)
   }
 
+  // The test of size stays out of this, where the prover would be too slow to find it.
   spec fn case_contains(value: Self, scope: Scope, search: Search) -> Bool {
     opaque
 
