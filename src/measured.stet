@@ -241,6 +241,7 @@ List<T: Measured> is Measured {
         every i in 0..index { self[i].has_shape_of(items[i]) }
       }
 
+      // Pruning would remove these, which only a user's large types need (test/releases.sh).
       invariant if at.is_still() { identical(items[..], self[..index]) }
       invariant if not is_wide(self, at.scope()) and bad.size == (old bad).size {
         every i in 0..index { self[i].converts_to(items[i], at.scope().item("{i}")) }

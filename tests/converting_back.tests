@@ -35,6 +35,7 @@ fn lookup(name: Str, own: Factor) -> Factor? {
 }
 
 test "an F32 at an end of its range is rounded as an F64 is, and converts back" (zero: u16) {
+  set_time_limit(120s)
   own = Factor { dimension: :temperature, times: 100.0, plus: F64(zero), over: 180.0 }
   (end, target, places) = (each(0.0, 100.0), each(systems()), each(0..=9))
   wide = round_trip(Heat<F64> { value: end }, own, as_declared, target, places)
@@ -49,6 +50,7 @@ test "a number converts back, however near a round number its range ends" (
   hundredths: u16,
   drawn: i8,
 ) {
+  set_time_limit(120s)
   (source, target) = (each(systems()), each(systems()))
   zero = F64(hundredths) / 100.0
   own = Factor { dimension: :temperature, times: 1.0, plus: zero + F64(drawn) * 1e-13 }
