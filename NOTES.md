@@ -30,7 +30,7 @@
 - An integer or a Decimal that has more than about 13 digits, before or after a change of unit, is reported, since its last digit couldn't be trusted. With places, digits are only counted down to the place that it's rounded to.
 - A range is checked before rounding, so a value outside it is reported even if it would round into it.
 - If the nearest rounded number is zero and the range leaves out zero, the value gets the fewest extra places at which its nearest isn't zero, and is rounded to those as usual. The next rule's limit on places applies, and so does what it does failing that.
-- If the nearest rounded number is otherwise outside the range, the one on the value's other side is used. If both are, the value gets the fewest extra places that keep it inside, up to its field's own, or 9 for a float. Failing that, it's converted as it would be without places.
+- If the nearest rounded number is otherwise outside the range, the one on the value's other side is used. If both are, the value gets the fewest extra places that keep it inside, up to its field's own, or 9 for a float. Failing that, it's converted as it would be without places. But an integer is refused if its nearest whole number is too large or small for its type, even if the one on its other side fits.
 - A rounded decimal only gets an F64's margin at the ends of its range, even in an F32's field. It counts as outside if a conversion back to the source would report it.
 - A number counts as half way if it's within the margin that the end of a range has after a change of unit, so about 14 digits, or 7 for an F32. One that's so long that it's also within that margin of a rounded number just goes to the nearest. A Decimal whose unit doesn't change is rounded exactly, however long it is.
 - A type's own `where` applies to the bare converted number, after any rounding, and isn't converted as a declared range is. A value that breaks it is reported with its path, unless a value inside it was reported already.
