@@ -1,7 +1,7 @@
 // Values that their fields can't hold once they're converted.
 
 import units { BadValue, Measured, as_declared, convert, si, unit, us_customary }
-import ./helpers { reported }
+import ./helpers { refusal, reported }
 
 data Leg { ends: (F64, F64), marks: List<F64?> }
 Leg is Measured { ends as unit(:length, "m"), marks as unit(:length, "m") }
@@ -65,6 +65,16 @@ test "a converted value that breaks its type's own rule is reported" {
     BadValue { path: "[0].arm", problem: :breaks_rule("must be short") },
     BadValue { path: "[1].base", problem: :breaks_rule("base <= 20.0") },
   ]
+}
+
+type UnderHundred = F64 where it < 100.0
+data Beam { length: UnderHundred }
+Beam is Measured { length as unit(:length, "m") }
+
+test "a type's own rule isn't converted" {
+  expect convert(Beam { length: 3.048 }, as_declared, us_customary).length == 10.0
+  expect refusal(() => convert(Beam { length: 50.0 }, as_declared, us_customary))
+    == "length: the converted value breaks its type's rule: it < 100.0"
 }
 
 data Span { low: F64, high: F64 } where low <= high

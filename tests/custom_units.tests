@@ -7,6 +7,7 @@ table shop_units(name: Str) -> Factor? {
   "degRe" => Factor { dimension: :temperature, times: 125.0, plus: 27315.0, over: 100.0 }
   "V"     => Factor { dimension: :other("voltage"), times: 1.0 }
   "mV"    => Factor { dimension: :other("voltage"), times: 1.0, over: 1000.0 }
+  "kV"    => Factor { dimension: :other("voltage"), times: 1000.0 }
   else    => none
 }
 
@@ -37,6 +38,22 @@ test "the caller can add a dimension" {
   expect convert(signal, as_declared, si, shop_units) fails :bad_fields([
     BadField { path: "level", problem: :not_in_system(:other("voltage")) },
   ])
+}
+
+data Supply { line: F64, ripple: F64 }
+
+Supply is Measured {
+  line as unit(:other("voltage"), "V")
+  ripple as unit(:other("voltage"), "V").role("fine").at_most(0.5)
+}
+
+test "the caller's dimension can have roles, ranges and places" {
+  grid = si.using(:other("voltage"), "kV").using_role(:other("voltage"), "fine", "mV")
+  supply = Supply { line: 11250.0, ripple: 0.01234 }
+  expect convert(supply, as_declared, grid, shop_units, places: 1)
+    == Supply { line: 11.2, ripple: 12.3 }
+  expect units.list_units<Supply>(grid, shop_units).map(entry => "{entry}")
+    == ["line: kV", "ripple: mV, at most 500"]
 }
 
 test "the lookup can read the caller's data, and comes before the built-in units" {

@@ -1,7 +1,7 @@
 // Integers, Decimals and F32s.
 
 import units { BadValue, Measured, Range, as_declared, convert, count, si, unit, us_customary }
-import ./helpers { reported }
+import ./helpers { refusal, reported }
 
 type Hundredths = Decimal(2)
 type Dose = Decimal(3) where it >= 0
@@ -126,6 +126,16 @@ test "an integer or a Decimal is never rounded to fit" {
     == [unfit("values[1]", 0.3048)]
 }
 
+data Cargo { mass: Int }
+Cargo is Measured { mass as unit(:mass, "lb") }
+
+test "a remainder past the 14th digit isn't a cut, but a larger one needs places" {
+  expect convert(Cargo { mass: 23_019_135 }, as_declared, si).mass == 10_441_304
+  expect refusal(() => convert(Cargo { mass: 23_019_136 }, as_declared, si))
+    == "mass: the field can't hold 10441304.45359232"
+  expect convert(Cargo { mass: 23_019_136 }, as_declared, si, places: 0).mass == 10_441_304
+}
+
 // What one length converts to, or none if it's reported.
 fn one_length<N: Measured>(take value: N, source: Str, target: Str) -> N? {
   converted = convert(
@@ -190,6 +200,13 @@ test "a Decimal converts if its places can hold the result" (hundredths: i32) {
   feet = Hundredths.units(hundredths)
   expect in_inches([feet]) == [feet * 12]
   expect in_inches<Dose>([0.001]) == [0.012]
+}
+
+type Fine = Decimal(14)
+
+test "a Decimal's trailing zeros count as digits" {
+  expect refusal(() => convert(Lengths<Fine> { values: [1] }, si, si.using(:length, "cm")))
+    == "values[0]: it has too many digits to convert exactly"
 }
 
 data Sensor { gap: F32, heat: F32, span: F32 = 0.0 }

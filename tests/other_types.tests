@@ -2,7 +2,7 @@
 
 import time
 import units { Measured, Untouched, as_declared, convert, unit, us_customary }
-import ./helpers { reported }
+import ./helpers { refusal, reported }
 
 type Shape =
   | point
@@ -61,6 +61,15 @@ test "a map keeps its keys in their order" {
 
 type Serial = distinct Int
 Serial is Untouched
+
+data Soundings { depths: Map<Serial, F64> }
+Soundings is Measured { depths as unit(:length, "yd").at_most(4.0) }
+
+test "a map's values are reported by their keys, in the map's order" {
+  depths = Map.of_pairs([(Serial(12), 5.0), (Serial(3), 2.0), (Serial(7), 6.0)])
+  expect refusal(() => convert(Soundings { depths }, as_declared, us_customary))
+    == "depths[12]: 15 ft should be at most 12 ft; depths[7]: 18 ft should be at most 12 ft"
+}
 
 type Code = Text where it.size <= 8
 type Shift = day | night

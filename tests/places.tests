@@ -112,6 +112,14 @@ test "a number that's still too large is refused, and its report isn't rounded" 
   expect in_feet<F64>([3.048e306], 9) == [1e307]
 }
 
+data Reel { length: u8 }
+Reel is Measured { length as unit(:length, "m").at_most(78.0) }
+
+test "an integer is refused if its nearest doesn't fit, even if the one on its other side does" {
+  expect refusal(() => convert(Reel { length: 78 }, as_declared, us_customary, places: 0))
+    == "length: the field can't hold 255.90551181102362"
+}
+
 type Fine = Decimal(12)
 
 test "digits are counted down to the place that's rounded to" {

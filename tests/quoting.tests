@@ -8,16 +8,22 @@ type Thousandths = Decimal(3)
 data Short<N> { x: N }
 Short<N: Measured> is Measured { x as unit(:length, "m").at_most(1.0) }
 
-data Gain { x: F32 }
-Gain is Measured { x as unitless.at_least(1.0) }
+data Gain<N> { x: N }
+Gain<N: Measured> is Measured { x as unitless.at_least(1.0) }
 
 test "an F32 is quoted as it was written, and a Decimal without its trailing zeros" {
   expect refusal(() => convert(Short<F32> { x: 1.1 }, as_declared, si))
     == "x: 1.1 m should be at most 1 m"
-  expect refusal(() => convert(Gain { x: 0.9999998 }, as_declared, si))
+  expect refusal(() => convert(Gain<F32> { x: 0.9999998 }, as_declared, si))
     == "x: 0.9999998 should be at least 1"
   expect refusal(() => convert(Short<Thousandths> { x: 1.500 }, as_declared, si))
     == "x: 1.5 m should be at most 1 m"
+}
+
+test "a number that an F32's margin lets through is quoted in full as an F64" {
+  expect convert(Gain<F32> { x: 0.99999994 }, as_declared, si).x == 0.99999994
+  expect refusal(() => convert(Gain<F64> { x: 0.99999994 }, as_declared, si))
+    == "x: 0.99999994 should be at least 1"
 }
 
 data Tally { n: Int }
@@ -26,6 +32,14 @@ Tally is Measured { n as count.at_most(9007199254740992.0) }
 test "a count that's too long for a float is quoted in full" {
   expect refusal(() => convert(Tally { n: 9007199254740993 }, as_declared, si))
     == "n: 9007199254740993 should be at most 9007199254740992"
+}
+
+data Serial { n: u64 }
+Serial is Measured { n as count.at_most(9223372036854775808.0) }
+
+test "the range's end beside it is still printed as a float" {
+  expect refusal(() => convert(Serial { n: 9223372036854775809 }, as_declared, si))
+    == "n: 9223372036854775809 should be at most 9223372036854776000"
 }
 
 // No finite number is in any of these ranges. The last is converted, though its values aren't.

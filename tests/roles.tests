@@ -86,6 +86,11 @@ test "the same role in another dimension is a separate thing" {
   })
 }
 
+test "a role that's given to the wrong dimension is ignored" {
+  mistaken = us_customary.using_role(:area, "bore", "in")
+  expect convert(Hole { bore: 38.1, wear: none }, as_declared, mistaken).bore == 0.125
+}
+
 test "a misspelt role is refused in the source or the target, whatever the record holds" {
   misspelt = us_customary.using_role(:length, "bore", "in").using_role(:length, "fien", "thou")
   other = each(as_declared, si, shop, misspelt)

@@ -1,6 +1,7 @@
 // What the mark `Untouched` covers, and what it doesn't.
 
 import units { Measured, Untouched, as_declared, convert, count, unit, us_customary }
+import ./helpers { refusal }
 
 data Probe { depth: F64 }
 Probe is Measured { depth as unit(:length, "m").between(0.0, 30.48) }
@@ -43,6 +44,19 @@ test "a mark doesn't cover a field that has a unit" {
     == "fixture.probe.depth: its declaration would be ignored, as Fixture is marked Untouched"
 }
 
+data Tray { probe: Probe }
+data Crate { tray: Tray, spare: Probe }
+
+Tray is Untouched
+Crate is Untouched
+
+test "a field inside two marks is told the nearer one" {
+  ignored = "its declaration would be ignored"
+  in_tray = "tray.probe.depth: {ignored}, as Tray is marked Untouched"
+  in_crate = "spare.depth: {ignored}, as Crate is marked Untouched"
+  expect refusal(() => units.check<Crate>()) == "{in_tray}; {in_crate}"
+}
+
 data OpenFixture { name: Text, probe: Probe }
 OpenFixture is Measured
 
@@ -69,8 +83,8 @@ test "what a mark doesn't cover is listed with the rest, even if the record has 
   ])
 }
 
-data Tray { wells: Int }
-Tray is Measured { wells as count.at_most(96.0) }
+data SmallTray { wells: Int }
+SmallTray is Measured { wells as count.at_most(96.0) }
 
 data AnyTray { wells: Int }
 AnyTray is Measured { wells as count }
@@ -82,7 +96,7 @@ data Bench<T> { rack: Rack<T> }
 Bench<T: Measured> is Measured
 
 test "a mark covers a count, unless it has a range" {
-  limited = Bench { rack: Rack { tray: Tray { wells: 12 } } }
+  limited = Bench { rack: Rack { tray: SmallTray { wells: 12 } } }
   expect convert(limited, as_declared, us_customary) fails :bad_fields([
     units.BadField { path: "rack.tray.wells", problem: :inside_untouched("Rack") },
   ])

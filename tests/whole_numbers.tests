@@ -27,6 +27,15 @@ test "so is one in a tuple" {
     == "cut.0: {shared_unit}"
 }
 
+data Misspelt { cut: (Int, F64) }
+Misspelt is Measured { cut as unit(:length, "meter") }
+
+test "it's listed again if the unit can't be used" {
+  unknown = "there's no unit called meter"
+  expect refusal(() => convert(Misspelt { cut: (3, 1.0) }, as_declared, si))
+    == "cut.0: {shared_unit}; cut.0: {unknown}; cut.1: {unknown}"
+}
+
 fn in_millimetres<P: Measured, L: Measured>(take pieces: P, take length: L) -> (P, L)
     fails units.Failure {
   step: Step<P, L> = :cut(pieces: pieces, length: length)
