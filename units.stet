@@ -3,12 +3,12 @@
 pub module
 
 import ./src/catalog
+import ./src/decimal_places
 import ./src/declaration
 import ./src/failure
 import ./src/listing
 import ./src/measured
 import ./src/ranges
-import ./src/rounding
 import ./src/routes
 import ./src/scope
 import ./src/spot
@@ -31,7 +31,7 @@ pub type Declaration = declaration.Declaration
 pub type Dimension = catalog.Dimension
 pub type Factor = catalog.Factor
 pub type Range = ranges.Range
-pub type Places = rounding.Places
+pub type Places = decimal_places.Places
 pub type System = systems.System
 pub type FieldUnit = listing.FieldUnit
 pub type Failure = failure.Failure

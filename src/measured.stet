@@ -3,7 +3,8 @@
 import type_parts { Array, Optional, Rule }
 import ./declaration { Declaration }
 import ./failure { BadValue, Failure, ValueProblem }
-import ./numbers { Numeric }
+import ./numbers
+import ./numeric { Numeric }
 import ./promises
 import ./scope { Scope, Search, is_blamed, is_reported }
 import ./spot { Spot }

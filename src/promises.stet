@@ -1,7 +1,7 @@
 // What the claims promise about one number. The limits are written out here, and not taken from the
 // code, so that widening one there breaks a proof.
 
-import ./numbers { Numeric, Precision }
+import ./numeric { Numeric, Precision }
 import ./ranges { Range }
 import ./routes { Route }
 

@@ -2,9 +2,9 @@
 
 import ./catalog { Factor }
 import ./conversion { Conversion }
+import ./decimal_places { Places }
 import ./declaration { Declaration, Unit }
 import ./failure { BadField, Failure, FieldProblem }
-import ./rounding { Places }
 import ./survey { Survey }
 import ./systems { System }
 

@@ -4,7 +4,7 @@
 
 import ./declaration { Declaration }
 import ./failure { BadValue }
-import ./numbers { Numeric }
+import ./numeric { Numeric }
 import ./promises
 import ./ranges { Range }
 import ./routes { Route, Routes, no_unit }

@@ -2,7 +2,7 @@
 
 import ./declaration { Declaration }
 import ./failure { BadValue, ValueProblem }
-import ./numbers { Quote }
+import ./numeric { Quote }
 import ./ranges { Range }
 import ./routes { Route, Routes, change_nothing, no_unit }
 import ./scope { Scope, bracketed, dotted }

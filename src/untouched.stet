@@ -6,7 +6,7 @@ import type_parts { Array, Optional }
 import uuid
 import ./declaration { Declaration }
 import ./measured { Measured }
-import ./numbers { Numeric }
+import ./numeric { Numeric }
 import ./survey { Survey, field_path, key_path, value_path }
 
 // A type that holds no measurement, and is copied as it is.
