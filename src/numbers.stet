@@ -1,8 +1,10 @@
 // Converts the number in one field.
 
+import hint
 import ./conversion { Conversion, is_normal }
 import ./decimal_places { FieldPlaces, Way }
 import ./failure { ValueProblem }
+import ./margins { accepted, rounding_slack, slack_for }
 import ./numeric { Numeric, Precision }
 import ./promises
 import ./ranges { Range, Slack }
@@ -38,14 +40,16 @@ pub fn convert<N: Numeric>(number: N, route: Route, declared: Range) -> N fails 
       if route.for_values.loses(value) { fail :does_not_fit(converted) }
     }
 
-    admitted = admit(number, converted, route, declared.converted(route.for_range))
+    range = declared.converted(route.for_range)
+    admitted = accepted(number, converted, route.for_values, route.for_range, range)
+      else fail :out_of_range(value: converted, range: range, unit: route.target_unit)
   }
 
   if route.for_values is :unchanged { return number }
   stored = N.nearest(admitted) else fail :does_not_fit(converted)
   if N.precision() is :steps(step) {
     // An exact type promises every digit, so none may be lost in the float arithmetic or dropped.
-    slack = slack_for(route, N.precision())
+    slack = slack_for(route.for_values, route.for_range, N.precision())
     margin = slack.at(admitted)
     if not (slack.at(value) <= step / 10.0 and margin <= step / 10.0) { fail :too_many_digits }
     if not ((stored.to_float() - admitted).abs() <= margin) { fail :does_not_fit(converted) }
@@ -81,9 +85,13 @@ fn rounded<N: Numeric>(number: N, route: Route, declared: Range) -> N? fails Val
   value = number.to_float()
   converted = route.for_values.apply(value)
   if not converted.is_finite() { return none }
-  if route.for_values.loses(value) and not is_surely_inside(value, route, declared) { return none }
   range = declared.converted(route.for_range)
-  admitted = admit(number, converted, route, range)
+
+  // A value that has all but vanished has too few digits left to be compared with an end near zero.
+  if route.for_values.loses(value) and not allows_vanishing(range, value) { return none }
+  admitted = accepted(number, converted, route.for_values, route.for_range, range)
+    else fail :out_of_range(value: converted, range: range, unit: route.target_unit)
+  slack = rounding_slack(route.for_values, route.for_range, N.precision())
 
   // The first try is the answer unless it leaves the range. Only a range that lies between two
   // steps, or leaves out a zero that the amount is nearest to, needs more places.
@@ -91,15 +99,17 @@ fn rounded<N: Numeric>(number: N, route: Route, declared: Range) -> N? fails Val
   for places in first..=N.max_places() {
     for way in Way.all {
       (decimal, stored) =
-        round_once(number, admitted, route, places, way) else fail :does_not_fit(converted)
-      is_in_range = range.includes(decimal) or only_seems_outside(decimal, route, declared)
-      if not (is_in_range and stays_in_range(stored, route, range)) {
+        round_once(number, admitted, route, slack, places, way) else fail :does_not_fit(converted)
+      if not can_round_to(decimal, stored, route, declared, range) {
         // The step on the amount's other side could be many times its size.
         if way is :nearest and decimal == 0.0 { break }
         continue
       }
 
-      if not is_near(stored, converted, route, first) { panic("rounding moves less than a place") }
+      if not is_near(stored.to_float(), converted, slack, first) {
+        panic("rounding moves less than a place")
+      }
+
       return stored
     }
   }
@@ -113,6 +123,7 @@ inline fn round_once<N: Numeric>(
   number: N,
   amount: F64,
   route: Route,
+  slack: Slack,
   places: FieldPlaces,
   way: Way,
 ) -> (F64, N)? fails ValueProblem {
@@ -122,7 +133,6 @@ inline fn round_once<N: Numeric>(
     return (exact.to_float(), exact)
   }
 
-  slack = rounding_slack(route, N.precision())
   decimal = decimal_places.round(amount, places, way, slack.at(amount))
   stored = try N.nearest(decimal)
   error = max(slack.at(number.to_float()), slack.at(amount))
@@ -130,81 +140,38 @@ inline fn round_once<N: Numeric>(
   (decimal, stored)
 }
 
-// A value that has all but vanished has too few digits left to be compared with an end near zero.
-fn is_surely_inside(vanishing: F64, route: Route, declared: Range) -> Bool {
-  range = declared.converted(route.for_range)
-  range.includes(0.0) and range.includes(F64.smallest_normal().copysign(vanishing))
+// Whether the range has zero, and every number of this sign that's too small to keep its digits.
+fn allows_vanishing(range: Range, sign: F64) -> Bool {
+  range.includes(0.0) and range.includes(F64.smallest_normal().copysign(sign))
+}
+
+// Whether later conversions will accept a rounded decimal, which its field holds as `stored`.
+// `range` is the declared one in the target unit.
+inline fn can_round_to<N: Numeric>(
+  decimal: F64,
+  stored: N,
+  route: Route,
+  declared: Range,
+  range: Range,
+) -> Bool {
+  (range.includes(decimal) or is_accepted_both_ways(decimal, route, declared, range))
+    and accepted(stored, stored.to_float(), :unchanged, route.for_range, range) is not none
+}
+
+// Whether both the target system and the way back to the source accept a decimal. It only gets an
+// F64's margin, since storing it can use up an F32's. On a scale with an offset, the way back can
+// allow just half as much as the target does.
+fn is_accepted_both_ways(decimal: F64, route: Route, declared: Range, in_target: Range) -> Bool {
+  hint.no_inline()  // Few numbers get here, and inlining it makes all rounding up to 7% slower.
+
+  if accepted(decimal, decimal, :unchanged, route.for_range, in_target) is none { return false }
+  for_range = route.for_range_back else return true
+  back = route.for_values.inverse()
+  accepted(decimal, back.apply(decimal), back, for_range, declared.converted(for_range)) is not none
 }
 
 // The slack counts twice: once for taking an end in place of the amount, and once for storing it.
-fn is_near<N: Numeric>(stored: N, amount: F64, route: Route, places: FieldPlaces) -> Bool {
+fn is_near(stored: F64, amount: F64, slack: Slack, places: FieldPlaces) -> Bool {
   step = decimal_places.step(places)
-  slack = rounding_slack(route, N.precision()).at(amount.abs() + step)
-  (stored.to_float() - amount).abs() < step + 2.0 * slack
-}
-
-// Whether a result would be accepted by a conversion from the target system to itself.
-inline fn stays_in_range<N: Numeric>(stored: N, route: Route, range: Range) -> Bool {
-  staying = Route { target_unit: "", for_values: :unchanged, for_range: route.for_range }
-  _ = admit(stored, stored.to_float(), staying, range) catch _ { return false }
-  true
-}
-
-// Whether a rounded decimal that's outside the range only misses it by a conversion's error. That's
-// an F64's margin, since storing the decimal can use up an F32's. On a scale with an offset, the
-// way back to the source can allow just half as much as the target does.
-fn only_seems_outside(decimal: F64, route: Route, declared: Range) -> Bool {
-  if not stays_in_range(decimal, route, declared.converted(route.for_range)) { return false }
-  for_range = route.for_range_back else return true
-  back = Route { target_unit: "", for_values: route.for_values.inverse(), for_range }
-  _ = admit(decimal, back.for_values.apply(decimal), back, declared.converted(for_range)) catch _ {
-    return false
-  }
-
-  true
-}
-
-// Returns the converted value if it's in the converted range, or an end that it only misses by
-// rounding. Without `inline`, a list with a range takes longer.
-inline fn admit<N: Numeric>(number: N, converted: F64, route: Route, range: Range) -> F64
-    fails ValueProblem {
-  if not (route.is_exact() and only_rounds_into(number, range)) {
-    // The slack takes two divisions to work out, and few numbers need it.
-    if range.includes(converted) { return converted }
-    if range.admit(converted, slack_for(route, N.precision())) is some(end) { return end }
-  }
-
-  fail :out_of_range(value: converted, range: range, unit: route.target_unit)
-}
-
-// Whether the number is just outside the range, though its float is one of the ends.
-fn only_rounds_into<N: Numeric>(number: N, range: Range) -> Bool {
-  value = number.to_float()
-  (range.low == value and number.side_of_float() < 0)
-    or (range.high == value and number.side_of_float() > 0)
-}
-
-// This covers three conversions: the value's, the range's, and the one that the value came from.
-// Each is off by a few parts in 1e16.
-const conversion_error = 1e-14
-
-// A zero such as 273.15 is rounded when it's written, and again when it's joined with another.
-const zero_error = 2e-15
-
-fn storage_error(precision: Precision) -> F64 {
-  if precision is :rounds(fraction) { fraction } else { 0.0 }
-}
-
-fn slack_for(route: Route, precision: Precision) -> Slack {
-  storage = storage_error(precision)
-  Slack {
-    fraction: if route.is_exact() { storage } else { storage + conversion_error },
-    offset: route.for_values.apply(0.0).abs() + route.for_range.apply(0.0).abs(),
-    extra: zero_error * (route.for_values.shared() + route.for_range.shared()),
-  }
-}
-
-// Even in an unchanged unit, a float such as 2.675 is only near the half that it stands for.
-fn rounding_slack(route: Route, precision: Precision) -> Slack {
-  Slack { ..slack_for(route, precision), fraction: storage_error(precision) + conversion_error }
+  (stored - amount).abs() < step + 2.0 * slack.at(amount.abs() + step)
 }

@@ -16,6 +16,7 @@ Range is Shown {
   }
 }
 
+// This allows no margin. To ask whether a conversion accepts a number, use `margins.accepted`.
 internal fn Range.includes(self, value: F64) -> Bool {
   not (@low is some(low) and not (low <= value))
     and not (@high is some(high) and not (value <= high))
@@ -63,9 +64,9 @@ pub data Slack { fraction: F64, offset: F64, extra: F64 }
 
 pub fn Slack.at(self, value: F64) -> F64 { @fraction * (value.abs() + @offset) + @extra }
 
-// Returns the value if it's in the range, or an end that it only misses by rounding. Without that,
-// a value at the very end of its range could be refused on its way back from another system.
-internal fn Range.admit(self, value: F64, slack: Slack) -> F64? {
+// Returns the value if it's in the range, or an end that it misses by less than the slack. Without
+// that, a value at the very end of its range could be refused on its way back from another system.
+internal fn Range.nearest_within(self, value: F64, slack: Slack) -> F64? {
   claim if @has(value) { identical(result, some(value)) }
   claim if not @has(value) and result is not none {
     (identical(result, @low) or identical(result, @high)) and @nearly_has(value, slack)

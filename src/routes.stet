@@ -22,9 +22,6 @@ pub data Route {
 // Whether values are neither converted nor rounded.
 pub spec fn Route.is_still(self) -> Bool { @for_values is :unchanged and @places is none }
 
-// Whether a value can be compared with its range without converting either.
-pub fn Route.is_exact(self) -> Bool { @for_values is :unchanged and @for_range is :unchanged }
-
 // The route of a count or a pure number.
 pub const no_unit = Route { target_unit: "", for_values: :unchanged, for_range: :unchanged }
 
