@@ -347,7 +347,7 @@ pub fn convert_misspelt(hole: Hole, role: Str, other: System, is_source: Bool) -
 
 pub type Hundredths = Decimal(2)
 
-// This has each kind of number, so that the claims in src/numbers.stet are proved for them all.
+// This has each kind of number, so that the claims about one number are proved for them all.
 pub data Widths {
   floats: (F32, F64),
   signed: (i8, i16, i32, Int, i128),
