@@ -5,10 +5,11 @@ import ./declaration { Declaration }
 import ./failure { BadValue, Failure, ValueProblem }
 import ./numbers
 import ./numeric { Numeric }
+import ./paths { field_path, key_path, value_path }
 import ./promises
 import ./scope { Scope, Search, is_blamed, is_reported }
 import ./spot { Spot }
-import ./survey { Survey, field_path, key_path, value_path }
+import ./survey { Survey }
 import ./untouched { Inspected, Untouched }
 
 // A type whose numbers can be converted. A field's declaration reaches through optionals, arrays,

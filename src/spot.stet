@@ -3,10 +3,10 @@
 import ./declaration { Declaration }
 import ./failure { BadValue, ValueProblem }
 import ./numeric { Quote }
+import ./paths { add_field }
 import ./ranges { Range }
 import ./routes { Route, Routes, change_nothing, no_unit }
 import ./scope { Scope, bracketed, dotted }
-import ./survey { add_field }
 
 // A spot only borrows its parent, so no path is written out unless a value has to be reported.
 pub type Spot {

@@ -112,22 +112,3 @@ fn Survey.is_repeating(self) -> Bool { has_repeat(@open_types) or has_repeat(@op
 fn has_repeat(visits: [Visit]) -> Bool {
   visits.any(visit => visit.is_marked and visits.has(Visit { ..visit, is_marked: false }))
 }
-
-pub fn field_path(parent: Str, name: Str) -> Text {
-  var path = Text(parent)
-  add_field(edit path, name)
-  path
-}
-
-pub fn key_path(map_path: Str) -> Text { field_path(map_path, "keys[]") }
-
-// The only value of a case has the case's own path.
-pub fn value_path(case_path: Str, name: Str, index: Int, size: Int) -> Text {
-  if size == 1 { return case_path }
-  field_path(case_path, if name.is_empty() { "{index}" } else { name })
-}
-
-pub fn add_field(edit path: Text, name: Str) {
-  if not path.is_empty() { path.push('.') }
-  path.add(name)
-}

@@ -7,7 +7,8 @@ import uuid
 import ./declaration { Declaration }
 import ./measured { Measured }
 import ./numeric { Numeric }
-import ./survey { Survey, field_path, key_path, value_path }
+import ./paths { field_path, key_path, value_path }
+import ./survey { Survey }
 
 // A type that holds no measurement, and is copied as it is.
 pub trait Untouched: Marked + Inspected + Owned + Copy reads {
