@@ -10,6 +10,7 @@ import ./promises
 import ./scope { Scope, Search, is_blamed, is_reported }
 import ./spot { Spot }
 import ./survey { Survey }
+import ./type_walk { TypeWalk }
 import ./untouched { Inspected, Untouched }
 
 // A type whose numbers can be converted. A field's declaration reaches through optionals, arrays,
@@ -19,7 +20,7 @@ pub trait Measured: Inspected + Owned + Copy reads, builds {
   note Declaration
 
   // Returns true if the type has a number that the declaration reaches.
-  internal survey(path: Str, declaration: Declaration?, edit found: Survey) -> Bool uses nothing
+  internal survey(path: Str, declaration: Declaration?, edit walk: TypeWalk) -> Bool uses nothing
 
   // Carries on after a bad value, so that all of them are reported. The result is then of no use.
   // It builds a new value. Editing a copy would hold the inner levels again at each outer one.
@@ -50,9 +51,9 @@ pub trait Measured: Inspected + Owned + Copy reads, builds {
 pub const survey_of<T: Measured>: Survey = make_survey<T>()
 
 fn make_survey<T: Measured>() -> Survey {
-  var found = Survey {}
-  _ = T.survey("", none, edit found)
-  found
+  var walk = TypeWalk()
+  _ = T.survey("", none, edit walk)
+  walk.finish()
 }
 
 // The claims about a value's numbers leave out one that holds a record, a tuple or a case with more
@@ -159,8 +160,8 @@ pub fn convert<T: Measured>(value: T, at: Spot) -> T fails Failure {
 }
 
 every Untouched is Measured {
-  fn survey(path: Str, declaration: Declaration?, edit found: Survey) -> Bool {
-    Self.survey_inside(path, declaration, edit found)
+  fn survey(path: Str, declaration: Declaration?, edit walk: TypeWalk) -> Bool {
+    Self.survey_inside(path, declaration, edit walk)
   }
 
   fn converted(self, _at: Spot, edit _bad: List<BadValue>) -> Self { self }
@@ -173,8 +174,8 @@ every Untouched is Measured {
 }
 
 every Numeric is Measured {
-  fn survey(path: Str, declaration: Declaration?, edit found: Survey) -> Bool {
-    found.add_number(path, declaration, Self.is_integer())
+  fn survey(path: Str, declaration: Declaration?, edit walk: TypeWalk) -> Bool {
+    walk.add_number(path, declaration, Self.is_integer())
     true
   }
 
@@ -196,8 +197,8 @@ every Numeric is Measured {
 }
 
 Optional<T: Measured> is Measured {
-  fn survey(path: Str, declaration: Declaration?, edit found: Survey) -> Bool {
-    T.survey(path, declaration, edit found)
+  fn survey(path: Str, declaration: Declaration?, edit walk: TypeWalk) -> Bool {
+    T.survey(path, declaration, edit walk)
   }
 
   fn converted(self, at: Spot, edit bad: List<BadValue>) -> T? {
@@ -226,8 +227,8 @@ Optional<T: Measured> is Measured {
 }
 
 List<T: Measured> is Measured {
-  fn survey(path: Str, declaration: Declaration?, edit found: Survey) -> Bool {
-    T.survey("{path}[]", declaration, edit found)
+  fn survey(path: Str, declaration: Declaration?, edit walk: TypeWalk) -> Bool {
+    T.survey("{path}[]", declaration, edit walk)
   }
 
   fn converted(self, at: Spot, edit bad: List<BadValue>) -> List<T> {
@@ -275,8 +276,8 @@ List<T: Measured> is Measured {
 }
 
 Array<T: Measured, n> is Measured {
-  fn survey(path: Str, declaration: Declaration?, edit found: Survey) -> Bool {
-    T.survey("{path}[]", declaration, edit found)
+  fn survey(path: Str, declaration: Declaration?, edit walk: TypeWalk) -> Bool {
+    T.survey("{path}[]", declaration, edit walk)
   }
 
   fn converted(self, at: Spot, edit bad: List<BadValue>) -> [T; n] {
@@ -330,9 +331,9 @@ fn refilled<T: Owned + Copy, n>(original: [T; n], take items: List<T>) -> [T; n]
 
 // A key can't be a number, which would have no way to declare its unit.
 Map<K: Untouched + Key + Shown, V: Measured> is Measured {
-  fn survey(path: Str, declaration: Declaration?, edit found: Survey) -> Bool {
-    _ = K.survey_inside(key_path(path), none, edit found)
-    V.survey("{path}[]", declaration, edit found)
+  fn survey(path: Str, declaration: Declaration?, edit walk: TypeWalk) -> Bool {
+    _ = K.survey_inside(key_path(path), none, edit walk)
+    V.survey("{path}[]", declaration, edit walk)
   }
 
   fn converted(self, at: Spot, edit bad: List<BadValue>) -> Map<K, V> {
@@ -393,13 +394,13 @@ Map<K: Untouched + Key + Shown, V: Measured> is Measured {
 fn label_of<K: Shown>(key: K) -> Text { "{key}" }
 
 every tuple type is Measured {
-  fn survey(path: Str, declaration: Declaration?, edit found: Survey) -> Bool {
-    var is_reached = false
+  fn survey(path: Str, declaration: Declaration?, edit walk: TypeWalk) -> Bool {
+    var has_number = false
     for part<F> in Self {
-      if F.survey(field_path(path, "{part.index}"), declaration, edit found) { is_reached = true }
+      if F.survey(field_path(path, "{part.index}"), declaration, edit walk) { has_number = true }
     }
 
-    is_reached
+    has_number
   }
 
   fn converted(self, at: Spot, edit bad: List<BadValue>) -> Self {
@@ -442,18 +443,20 @@ every tuple type is Measured {
 }
 
 every record of Measured is Measured {
-  fn survey(path: Str, _declaration: Declaration?, edit found: Survey) -> Bool {
-    if not found.enter(Self.facts.full_name) { return false }
-    for name in Self.facts.skipped { found.add_skipped(field_path(path, name)) }
+  fn survey(path: Str, _declaration: Declaration?, edit walk: TypeWalk) -> Bool {
+    if not walk.enter(Self.facts.full_name) { return false }
+    for name in Self.facts.skipped { walk.add_skipped(field_path(path, name)) }
     for part<F> in Self {
       here = field_path(path, part.name)
-      start = found.reached.size
-      is_reached = F.survey(here, part.note, edit found)
-      found.end_field(start)
-      if not is_reached and part.note is some(declaration) { found.add_unused(here, declaration) }
+      start = walk.begin_field()
+      has_number = F.survey(here, part.note, edit walk)
+      walk.end_field(start)
+      if not has_number and part.note is some(declaration) {
+        walk.add_numberless(here, declaration)
+      }
     }
 
-    found.leave()
+    walk.leave()
     false
   }
 
@@ -503,23 +506,25 @@ every record of Measured is Measured {
 
 // A case's declaration is for all of its values.
 every variant of Measured is Measured {
-  fn survey(path: Str, _declaration: Declaration?, edit found: Survey) -> Bool {
-    if not found.enter(Self.facts.full_name) { return false }
+  fn survey(path: Str, _declaration: Declaration?, edit walk: TypeWalk) -> Bool {
+    if not walk.enter(Self.facts.full_name) { return false }
     for case in Self {
       here = field_path(path, case.name)
-      start = found.reached.size
-      var is_reached = false
+      start = walk.begin_field()
+      var has_number = false
       for part<F> in case {
-        if F.survey(value_path(here, part.name, part.index, case.size), case.note, edit found) {
-          is_reached = true
+        if F.survey(value_path(here, part.name, part.index, case.size), case.note, edit walk) {
+          has_number = true
         }
       }
 
-      found.end_field(start)
-      if not is_reached and case.note is some(declaration) { found.add_unused(here, declaration) }
+      walk.end_field(start)
+      if not has_number and case.note is some(declaration) {
+        walk.add_numberless(here, declaration)
+      }
     }
 
-    found.leave()
+    walk.leave()
     false
   }
 
@@ -596,12 +601,12 @@ every variant of Measured is Measured {
 
 // A refined or distinct type, a Box or a Frozen.
 every wrapper of Measured is Measured {
-  fn survey(path: Str, declaration: Declaration?, edit found: Survey) -> Bool {
-    if not found.enter_wrapper(Self.facts.full_name) { return false }
-    var is_reached = false
-    for part<F> in Self { is_reached = F.survey(path, declaration, edit found) }
-    found.leave_wrapper()
-    is_reached
+  fn survey(path: Str, declaration: Declaration?, edit walk: TypeWalk) -> Bool {
+    if not walk.enter_wrapper(Self.facts.full_name) { return false }
+    var has_number = false
+    for part<F> in Self { has_number = F.survey(path, declaration, edit walk) }
+    walk.leave_wrapper()
+    has_number
   }
 
   fn converted(self, at: Spot, edit bad: List<BadValue>) -> Self {

@@ -8,7 +8,7 @@ import ./declaration { Declaration }
 import ./measured { Measured }
 import ./numeric { Numeric }
 import ./paths { field_path, key_path, value_path }
-import ./survey { Survey }
+import ./type_walk { TypeWalk }
 
 // A type that holds no measurement, and is copied as it is.
 pub trait Untouched: Marked + Inspected + Owned + Copy reads {
@@ -16,7 +16,7 @@ pub trait Untouched: Marked + Inspected + Owned + Copy reads {
   internal survey_inside(
     path: Str,
     declaration: Declaration?,
-    edit found: Survey,
+    edit walk: TypeWalk,
   ) -> Bool uses nothing
 }
 
@@ -45,131 +45,131 @@ time.UnixSeconds is Untouched
 time.YearMonth is Untouched
 
 Set<T: Untouched + Key> is Untouched {
-  fn survey_inside(path: Str, _declaration: Declaration?, edit found: Survey) -> Bool {
-    T.survey_inside("{path}[]", none, edit found)
+  fn survey_inside(path: Str, _declaration: Declaration?, edit walk: TypeWalk) -> Bool {
+    T.survey_inside("{path}[]", none, edit walk)
   }
 }
 
 // A marked type's own parts are walked here and not by Inspected, since only the mark's line can
 // lend private fields.
 every record of Inspected is Untouched {
-  fn survey_inside(path: Str, _declaration: Declaration?, edit found: Survey) -> Bool {
-    found.enter_mark(Self.facts.name)
-    if found.enter(Self.facts.full_name) {
-      for part<F> in Self { _ = F.inspect(field_path(path, part.name), none, edit found) }
-      found.leave()
+  fn survey_inside(path: Str, _declaration: Declaration?, edit walk: TypeWalk) -> Bool {
+    walk.enter_mark(Self.facts.name)
+    if walk.enter(Self.facts.full_name) {
+      for part<F> in Self { _ = F.inspect(field_path(path, part.name), none, edit walk) }
+      walk.leave()
     }
 
-    found.leave_mark()
+    walk.leave_mark()
     false
   }
 }
 
 every variant of Inspected is Untouched {
-  fn survey_inside(path: Str, _declaration: Declaration?, edit found: Survey) -> Bool {
-    found.enter_mark(Self.facts.name)
-    if found.enter(Self.facts.full_name) {
+  fn survey_inside(path: Str, _declaration: Declaration?, edit walk: TypeWalk) -> Bool {
+    walk.enter_mark(Self.facts.name)
+    if walk.enter(Self.facts.full_name) {
       for case in Self {
         for part<F> in case {
           here = value_path(field_path(path, case.name), part.name, part.index, case.size)
-          _ = F.inspect(here, none, edit found)
+          _ = F.inspect(here, none, edit walk)
         }
       }
 
-      found.leave()
+      walk.leave()
     }
 
-    found.leave_mark()
+    walk.leave_mark()
     false
   }
 }
 
 every wrapper of Inspected is Untouched {
-  fn survey_inside(path: Str, declaration: Declaration?, edit found: Survey) -> Bool {
-    var is_reached = false
-    found.enter_mark(Self.facts.name)
-    if found.enter_wrapper(Self.facts.full_name) {
+  fn survey_inside(path: Str, declaration: Declaration?, edit walk: TypeWalk) -> Bool {
+    var has_number = false
+    walk.enter_mark(Self.facts.name)
+    if walk.enter_wrapper(Self.facts.full_name) {
       for part<F> in Self {
         // On a name for one number, the mark is that number's declaration.
-        if not F.is_one_number() { is_reached = F.inspect(path, declaration, edit found) }
+        if not F.is_one_number() { has_number = F.inspect(path, declaration, edit walk) }
       }
 
-      found.leave_wrapper()
+      walk.leave_wrapper()
     }
 
-    found.leave_mark()
-    is_reached
+    walk.leave_mark()
+    has_number
   }
 }
 
 // A Decimal is a name for one number, and anything else that's left has to be taken on trust.
 every other type is Untouched {
-  fn survey_inside(_path: Str, _declaration: Declaration?, edit _found: Survey) -> Bool { false }
+  fn survey_inside(_path: Str, _declaration: Declaration?, edit _walk: TypeWalk) -> Bool { false }
 }
 
 // Whatever is inside a marked type. Unlike Measured, every type meets this, so a marked type can
 // hold things that couldn't be converted, such as a Set of Ints.
 pub trait Inspected reads {
   // Returns true if the type has a float or a Decimal that the declaration reaches.
-  internal inspect(path: Str, declaration: Declaration?, edit found: Survey) -> Bool uses nothing
+  internal inspect(path: Str, declaration: Declaration?, edit walk: TypeWalk) -> Bool uses nothing
 
   internal is_one_number() -> Bool uses nothing { false }
 }
 
 Optional<T: Inspected> is Inspected {
-  fn inspect(path: Str, declaration: Declaration?, edit found: Survey) -> Bool {
-    T.inspect(path, declaration, edit found)
+  fn inspect(path: Str, declaration: Declaration?, edit walk: TypeWalk) -> Bool {
+    T.inspect(path, declaration, edit walk)
   }
 }
 
 List<T: Inspected> is Inspected {
-  fn inspect(path: Str, declaration: Declaration?, edit found: Survey) -> Bool {
-    T.inspect("{path}[]", declaration, edit found)
+  fn inspect(path: Str, declaration: Declaration?, edit walk: TypeWalk) -> Bool {
+    T.inspect("{path}[]", declaration, edit walk)
   }
 }
 
 Array<T: Inspected, n> is Inspected {
-  fn inspect(path: Str, declaration: Declaration?, edit found: Survey) -> Bool {
-    T.inspect("{path}[]", declaration, edit found)
+  fn inspect(path: Str, declaration: Declaration?, edit walk: TypeWalk) -> Bool {
+    T.inspect("{path}[]", declaration, edit walk)
   }
 }
 
 Deque<T: Inspected> is Inspected {
-  fn inspect(path: Str, declaration: Declaration?, edit found: Survey) -> Bool {
-    T.inspect("{path}[]", declaration, edit found)
+  fn inspect(path: Str, declaration: Declaration?, edit walk: TypeWalk) -> Bool {
+    T.inspect("{path}[]", declaration, edit walk)
   }
 }
 
 Heap<T: Inspected> is Inspected {
-  fn inspect(path: Str, declaration: Declaration?, edit found: Survey) -> Bool {
-    T.inspect("{path}[]", declaration, edit found)
+  fn inspect(path: Str, declaration: Declaration?, edit walk: TypeWalk) -> Bool {
+    T.inspect("{path}[]", declaration, edit walk)
   }
 }
 
 Set<T: Inspected + Key> is Inspected {
-  fn inspect(path: Str, _declaration: Declaration?, edit found: Survey) -> Bool {
-    T.inspect("{path}[]", none, edit found)
+  fn inspect(path: Str, _declaration: Declaration?, edit walk: TypeWalk) -> Bool {
+    T.inspect("{path}[]", none, edit walk)
   }
 }
 
 Map<K: Inspected + Key, V: Inspected> is Inspected {
-  fn inspect(path: Str, declaration: Declaration?, edit found: Survey) -> Bool {
-    _ = K.inspect(key_path(path), none, edit found)
-    V.inspect("{path}[]", declaration, edit found)
+  fn inspect(path: Str, declaration: Declaration?, edit walk: TypeWalk) -> Bool {
+    _ = K.inspect(key_path(path), none, edit walk)
+    V.inspect("{path}[]", declaration, edit walk)
   }
 }
 
 every Untouched is Inspected {
-  fn inspect(path: Str, declaration: Declaration?, edit found: Survey) -> Bool {
-    Self.survey_inside(path, declaration, edit found)
+  fn inspect(path: Str, declaration: Declaration?, edit walk: TypeWalk) -> Bool {
+    Self.survey_inside(path, declaration, edit walk)
   }
 }
 
 // A declaration can only get here from outside the mark, which covers a whole number in its place.
 every Numeric is Inspected {
-  fn inspect(path: Str, declaration: Declaration?, edit found: Survey) -> Bool {
+  fn inspect(path: Str, declaration: Declaration?, edit walk: TypeWalk) -> Bool {
     if Self.is_integer() { return false }
-    found.add_number(path, declaration, is_integer: false)
+    walk.add_number(path, declaration, is_integer: false)
     true
   }
 
@@ -177,12 +177,12 @@ every Numeric is Inspected {
 }
 
 every wrapper of Inspected is Inspected {
-  fn inspect(path: Str, declaration: Declaration?, edit found: Survey) -> Bool {
-    if not found.enter_wrapper(Self.facts.full_name) { return false }
-    var is_reached = false
-    for part<F> in Self { is_reached = F.inspect(path, declaration, edit found) }
-    found.leave_wrapper()
-    is_reached
+  fn inspect(path: Str, declaration: Declaration?, edit walk: TypeWalk) -> Bool {
+    if not walk.enter_wrapper(Self.facts.full_name) { return false }
+    var has_number = false
+    for part<F> in Self { has_number = F.inspect(path, declaration, edit walk) }
+    walk.leave_wrapper()
+    has_number
   }
 
   fn is_one_number() -> Bool {
@@ -196,47 +196,47 @@ every wrapper of Inspected is Inspected {
 
 // Only Measured's own walk can see the declarations in a line for it.
 every Measured is Inspected {
-  fn inspect(path: Str, declaration: Declaration?, edit found: Survey) -> Bool {
-    Self.survey(path, declaration, edit found)
+  fn inspect(path: Str, declaration: Declaration?, edit walk: TypeWalk) -> Bool {
+    Self.survey(path, declaration, edit walk)
   }
 }
 
 every tuple type is Inspected {
-  fn inspect(path: Str, declaration: Declaration?, edit found: Survey) -> Bool {
-    var is_reached = false
+  fn inspect(path: Str, declaration: Declaration?, edit walk: TypeWalk) -> Bool {
+    var has_number = false
     for part<F> in Self {
-      if F.inspect(field_path(path, "{part.index}"), declaration, edit found) { is_reached = true }
+      if F.inspect(field_path(path, "{part.index}"), declaration, edit walk) { has_number = true }
     }
 
-    is_reached
+    has_number
   }
 }
 
 every record of Inspected is Inspected {
-  fn inspect(path: Str, _declaration: Declaration?, edit found: Survey) -> Bool {
-    if not found.enter(Self.facts.full_name) { return false }
-    for part<F> in Self { _ = F.inspect(field_path(path, part.name), none, edit found) }
-    found.leave()
+  fn inspect(path: Str, _declaration: Declaration?, edit walk: TypeWalk) -> Bool {
+    if not walk.enter(Self.facts.full_name) { return false }
+    for part<F> in Self { _ = F.inspect(field_path(path, part.name), none, edit walk) }
+    walk.leave()
     false
   }
 }
 
 every variant of Inspected is Inspected {
-  fn inspect(path: Str, _declaration: Declaration?, edit found: Survey) -> Bool {
-    if not found.enter(Self.facts.full_name) { return false }
+  fn inspect(path: Str, _declaration: Declaration?, edit walk: TypeWalk) -> Bool {
+    if not walk.enter(Self.facts.full_name) { return false }
     for case in Self {
       for part<F> in case {
         here = value_path(field_path(path, case.name), part.name, part.index, case.size)
-        _ = F.inspect(here, none, edit found)
+        _ = F.inspect(here, none, edit walk)
       }
     }
 
-    found.leave()
+    walk.leave()
     false
   }
 }
 
 // A type that can't be looked inside is taken on trust.
 every other type is Inspected {
-  fn inspect(_path: Str, _declaration: Declaration?, edit _found: Survey) -> Bool { false }
+  fn inspect(_path: Str, _declaration: Declaration?, edit _walk: TypeWalk) -> Bool { false }
 }
