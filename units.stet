@@ -9,6 +9,7 @@ import ./src/failure
 import ./src/listing
 import ./src/measured
 import ./src/ranges
+import ./src/reports
 import ./src/routes
 import ./src/scope
 import ./src/spot
@@ -37,8 +38,8 @@ pub type FieldUnit = listing.FieldUnit
 pub type Failure = failure.Failure
 pub type BadField = failure.BadField
 pub type FieldProblem = failure.FieldProblem
-pub type BadValue = failure.BadValue
-pub type ValueProblem = failure.ValueProblem
+pub type BadValue = reports.BadValue
+pub type ValueProblem = reports.ValueProblem
 
 // Declares that a field measures `dimension`, in the unit called `name`.
 pub fn unit(take dimension: Dimension, name: Str) -> Declaration {

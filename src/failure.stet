@@ -1,7 +1,7 @@
 // Why a record wasn't converted.
 
 import ./catalog { Dimension }
-import ./ranges { Range }
+import ./reports { BadValue }
 
 // Only the first of these that applies is given, with every path that it applies to.
 pub type Failure =
@@ -23,26 +23,12 @@ pub type FieldProblem =
   | unknown_role(dimension: Dimension, role: Text)  // A system has roles there, but not this one.
   | may_be_a_count  // It's a whole number, and its unit also reaches a float or a Decimal.
 
-// The path has each index, as in `probes[2].depth`.
-pub data BadValue {
-  path: Text,
-  problem: ValueProblem,
-  digits: Text? = none,  // A value that's out of range in its own unit, if no F64 prints as it.
-}
-
-pub type ValueProblem =
-  // The value and the range are both in `unit`, the converted one. It's empty for a count.
-  | out_of_range(value: F64, range: Range, unit: Text)
-  | does_not_fit(F64)  // The field's type can't hold this converted value.
-  | too_many_digits    // An integer or a Decimal has more digits than a conversion can keep exact.
-  | breaks_rule(Text)  // The converted value doesn't meet this `where` or claim of its type.
-
 Failure is Shown {
   fn text(self) -> Text {
     match self {
       :missing_units(paths) => "no unit is declared for {paths.map(name_of).join(", ")}"
       :bad_fields(fields) => fields.map(field => located(field.path, field.problem)).join("; ")
-      :bad_values(values) => values.map(message_of).join("; ")
+      :bad_values(values) => values.map(bad => located(bad.path, bad.complaint())).join("; ")
     }
   }
 }
@@ -50,22 +36,6 @@ Failure is Shown {
 // The value that was passed has an empty path.
 fn name_of(path: Str) -> Str {
   if path.is_empty() { "the value" } else { path }
-}
-
-fn message_of(bad: BadValue) -> Text {
-  if bad.digits is some(digits) and bad.problem is :out_of_range(_, range, unit) {
-    return located(bad.path, should_be(digits, range, unit))
-  }
-
-  located(bad.path, bad.problem)
-}
-
-fn should_be(value: any Shown, range: Range, unit: Str) -> Text {
-  if unit.is_empty() {
-    "{value} should be {range}"
-  } else {
-    "{value} {unit} should be {range} {unit}"
-  }
 }
 
 fn located(path: Str, problem: any Shown) -> Text {
@@ -86,18 +56,6 @@ FieldProblem is Shown {
       :unknown_role(dimension, role) =>
         "one of the systems has roles for {dimension}, but none called \"{role}\""
       :may_be_a_count => "a whole number can't share a unit with a float or a Decimal"
-    }
-  }
-}
-
-ValueProblem is Shown {
-  fn text(self) -> Text {
-    match self {
-      :out_of_range(value, range, unit) => should_be(value, range, unit)
-      :does_not_fit(value) if value == 0.0 => "the field can't hold a value so near zero"
-      :does_not_fit(value) => "the field can't hold {value}"
-      :too_many_digits => "it has too many digits to convert exactly"
-      :breaks_rule(rule) => "the converted value breaks its type's rule: {rule}"
     }
   }
 }

@@ -2,11 +2,12 @@
 
 import type_parts { Array, Optional, Rule }
 import ./declaration { Declaration }
-import ./failure { BadValue, Failure, ValueProblem }
+import ./failure { Failure }
 import ./numbers
 import ./numeric { Numeric }
 import ./paths { field_path, key_path, value_path }
 import ./promises
+import ./reports { BadValue, ValueProblem }
 import ./scope { Scope, Search, is_blamed, is_reported }
 import ./spot { Spot }
 import ./survey { Survey }
@@ -182,7 +183,7 @@ every Numeric is Measured {
   // Without `inline`, a conversion takes 30% longer.
   inline fn converted(self, at: Spot, edit bad: List<BadValue>) -> Self {
     numbers.convert(self, at.route, at.range) catch problem {
-      bad.push(at.report_number(problem, @quote()))
+      bad.push(reports.of_number(self, at.route, at.path(), problem))
       self
     }
   }
@@ -646,5 +647,6 @@ every wrapper of Measured is Measured {
 fn broken(rule: Rule, at: Spot) -> BadValue {
   problem = ValueProblem.breaks_rule(rule.message else rule.source)
   field = rule.range?.part else ""
-  if field.is_empty() { at.report(problem) } else { at.field(field, none).report(problem) }
+  path = if field.is_empty() { at.path() } else { at.field(field, none).path() }
+  BadValue { path, problem }
 }

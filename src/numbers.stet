@@ -1,11 +1,11 @@
 // Converts the number in one field.
 
 import ./conversion { is_normal }
-import ./failure { ValueProblem }
 import ./margins { accepted, slack_for }
 import ./numeric { Numeric }
 import ./promises
 import ./ranges { Range }
+import ./reports { ValueProblem }
 import ./rounding { rounded }
 import ./routes { Route }
 

@@ -2,14 +2,12 @@
 
 import ./decimal_places { FieldPlaces, Way }
 import ./promises
+import ./reports { Quoted }
 
 // A float rounds a value by up to a fraction of it. An integer or a Decimal goes in exact steps.
 pub type Precision = rounds(F64) | steps(F64)
 
-// Most numbers print as their F64 does. An F32 has fewer digits, and a long number may have more.
-pub type Quote = as_float | narrow(F32) | long(Text)
-
-pub trait Numeric: Plain {
+pub trait Numeric: Plain + Quoted {
   precision() -> Precision uses nothing { :steps(1.0) }
   is_integer() -> Bool uses nothing { true }
   to_float(self) -> F64 uses nothing
@@ -23,9 +21,6 @@ pub trait Numeric: Plain {
   // 1 if the number is above its float, and -1 if it's below. It's 0 unless the number has more
   // digits than an F64 can hold.
   side_of_float(self) -> Int uses nothing { 0 }
-
-  // What a report needs in order to quote the number.
-  quote(self) -> Quote uses nothing { :as_float }
 
   // Returns none if the value is beyond the type's limits.
   nearest(value: F64) -> Self? uses nothing
@@ -47,7 +42,6 @@ F32 is Numeric {
   fn is_integer() -> Bool { false }
   fn to_float(self) -> F64 { F64(self) }
   fn max_places() -> FieldPlaces { 9 }
-  fn quote(self) -> Quote { :narrow(self) }
 
   fn nearest(value: F64) -> F32? {
     if 0.0 < value.abs() < F64(F32.smallest_normal()) { return none }
@@ -70,20 +64,17 @@ every Decimal is Numeric {
     printed = Self.from_float(F64(self), :half_even) else return -@units.sign()
     if self == printed { 0 } else if self > printed { 1 } else { -1 }
   }
-
-  fn quote(self) -> Quote {
-    if fits_a_float(@units) { :as_float } else { :long(@text().without_trailing_zeros()) }
-  }
 }
 
 // An F64 keeps any 15 digits.
-fn fits_a_float(digits: i128) -> Bool { -1_000_000_000_000_000 < digits < 1_000_000_000_000_000 }
+pub fn fits_a_float(digits: i128) -> Bool {
+  -1_000_000_000_000_000 < digits < 1_000_000_000_000_000
+}
 
 Int is Numeric {
   fn to_float(self) -> F64 { F64(self) }
   fn nearest(value: F64) -> Int? { value.round().to_int() }
   fn side_of_float(self) -> Int { integer_side(self) }
-  fn quote(self) -> Quote { integer_quote(self) }
 }
 
 i8 is Numeric {
@@ -120,18 +111,12 @@ u64 is Numeric {
   fn to_float(self) -> F64 { F64(self) }
   fn nearest(value: F64) -> u64? { u64.of(try Int.nearest(value)) }
   fn side_of_float(self) -> Int { integer_side(self) }
-  fn quote(self) -> Quote { integer_quote(self) }
 }
 
 i128 is Numeric {
   fn to_float(self) -> F64 { F64(self) }
   fn nearest(value: F64) -> i128? { i128(try Int.nearest(value)) }
   fn side_of_float(self) -> Int { integer_side(self) }
-  fn quote(self) -> Quote { integer_quote(self) }
-}
-
-fn integer_quote(number: i128) -> Quote {
-  if fits_a_float(number) { :as_float } else { :long("{number}") }
 }
 
 fn integer_side(number: i128) -> Int {

@@ -2,11 +2,11 @@
 
 import hint
 import ./decimal_places { FieldPlaces, Way }
-import ./failure { ValueProblem }
 import ./margins { accepted, rounding_slack }
 import ./numeric { Numeric }
 import ./promises
 import ./ranges { Range, Slack }
+import ./reports { ValueProblem }
 import ./routes { Route }
 
 // Returns none if the number has to be converted as it would be without places.

@@ -3,10 +3,10 @@
 // `opaque`s keep proofs about wide records small.
 
 import ./declaration { Declaration }
-import ./failure { BadValue }
 import ./numeric { Numeric }
 import ./promises
 import ./ranges { Range }
+import ./reports { BadValue }
 import ./routes { Route, Routes, no_unit }
 
 // The route and the range are those of the nearest field around this place.

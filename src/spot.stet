@@ -1,8 +1,6 @@
 // Where a walk through a value has got to.
 
 import ./declaration { Declaration }
-import ./failure { BadValue, ValueProblem }
-import ./numeric { Quote }
 import ./paths { add_field }
 import ./ranges { Range }
 import ./routes { Route, Routes, change_nothing, no_unit }
@@ -80,26 +78,7 @@ fn Spot.inner(self, step: Step) -> Spot {
   Spot { routes: @routes, route: @route, range: @range, parent: self, step }
 }
 
-pub fn Spot.report(self, take problem: ValueProblem) -> BadValue {
-  BadValue { path: @path(), problem }
-}
-
-// A number that's out of range in an unchanged unit is quoted as its own type has it. This isn't
-// generic, since a smaller copy would be inlined, and a list of F32s would take twice as long.
-pub fn Spot.report_number(self, take problem: ValueProblem, quote: Quote) -> BadValue {
-  var bad = @report(problem)
-  if @route.for_values is :unchanged and edit bad.problem is :out_of_range(value, _, _) {
-    match quote {
-      :as_float => {}
-      :narrow(number) => value = number.shortest_f64()
-      :long(digits) => if digits != "{value}" { bad.digits = digits }
-    }
-  }
-
-  bad
-}
-
-fn Spot.path(self) -> Text {
+pub fn Spot.path(self) -> Text {
   claim result.bytes == @written()
 
   var path = if @parent is some(parent) { parent.path() } else { "" }
