@@ -116,7 +116,7 @@ pub fn convert<T: Measured>(
 
   // Each number is converted by its own field's unit and range, or else is reported with its path.
   claim if routes.plan(survey, from, to, lookup, places) returns planned
-      and not measured.is_wide(record, scope.root(planned)) {
+      and not measured.has_large_type(record, scope.root(planned)) {
     if succeeds {
       measured.is_conversion(record, result, scope.root(planned))
     } else {
@@ -126,7 +126,7 @@ pub fn convert<T: Measured>(
 
   // A record that's in range is never refused by its own system.
   claim if routes.plan(survey, from, to, lookup, places) returns planned
-      and not measured.is_wide(record, scope.root(planned)) {
+      and not measured.has_large_type(record, scope.root(planned)) {
     if identical(from, to) and measured.is_in_range(record, scope.root(planned)) { succeeds }
   }
 

@@ -97,7 +97,7 @@ proof fn probe_ends_in_range(a: Probe, b: Probe, via: SiteRoutes) {
 }
 
 proof fn site_has_no_stray(site: Site, planned: Routes, via: SiteRoutes) {
-  require is_in_range(site), agrees(planned, via), keeps_ranges(via), routes.change_nothing(planned)
+  require is_in_range(site), agrees(planned, via), keeps_ranges(via), planned.are_all_still()
 
   claim measured.is_in_range(site, scope.root(planned))
 
@@ -113,7 +113,7 @@ proof fn site_has_no_stray(site: Site, planned: Routes, via: SiteRoutes) {
 
 proof fn probe_has_no_stray(probe: Probe, at: scope.Scope, via: SiteRoutes) {
   require is_probe_in_range(probe), agrees(at.routes, via), keeps_ranges(via)
-  require routes.change_nothing(at.routes)
+  require at.routes.are_all_still()
 
   claim measured.is_in_range(probe, at)
 }

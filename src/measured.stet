@@ -30,11 +30,15 @@ pub trait Measured: Inspected + Owned + Copy reads, builds {
     claim bad.size >= (old bad).size
     claim if bad.size == (old bad).size { @has_shape_of(result) }
     claim if at.is_still() { identical(result, self) }
-    claim is_wide(self, at.scope()) or adds_reports(self, at.scope(), old bad, bad)
-    claim is_wide(self, at.scope()) or bad.size > (old bad).size or @converts_to(result, at.scope())
-    claim if not is_wide(self, at.scope()) and at.is_still() and is_in_range(self, at.scope()) {
-      bad.size == (old bad).size
-    }
+    claim has_large_type(self, at.scope()) or adds_reports(self, at.scope(), old bad, bad)
+    claim has_large_type(self, at.scope())
+      or bad.size > (old bad).size
+      or @converts_to(result, at.scope())
+    claim if not has_large_type(self, at.scope())
+        and at.is_still()
+        and is_in_range(self, at.scope()) {
+          bad.size == (old bad).size
+        }
 
   // Whether two values differ in nothing but their numbers.
   internal spec has_shape_of(self, other: Self) -> Bool
@@ -73,8 +77,9 @@ fn count_values<V: variant of Measured>() -> Int {
   total
 }
 
-pub spec fn is_wide<T: Measured>(value: T, scope: Scope) -> Bool {
-  value.contains(scope, :wide_record)
+// Whether the value is, or holds, one that's over either of those limits.
+pub spec fn has_large_type<T: Measured>(value: T, scope: Scope) -> Bool {
+  value.contains(scope, :large_type)
 }
 
 pub spec fn is_conversion<T: Measured>(before: T, after: T, scope: Scope) -> Bool {
@@ -145,7 +150,7 @@ spec fn reports_all<T: Measured>(value: T, scope: Scope, bad: [BadValue]) -> Boo
 }
 
 pub fn convert<T: Measured>(value: T, at: Spot) -> T fails Failure {
-  spec is_covered = not is_wide(value, at.scope())
+  spec is_covered = not has_large_type(value, at.scope())
 
   claim if succeeds { value.has_shape_of(result) }
   claim if succeeds and at.is_still() { identical(result, value) }
@@ -237,8 +242,8 @@ List<T: Measured> is Measured {
     items.reserve(@size)
     for index, item in self {
       // The prover can guess these, but not for every user's type.
-      invariant is_wide(self, at.scope()) or is_fair(self, at.scope(), old bad, bad)
-      invariant is_wide(self, at.scope())
+      invariant has_large_type(self, at.scope()) or is_fair(self, at.scope(), old bad, bad)
+      invariant has_large_type(self, at.scope())
         or every i in 0..index { reports_all(self[i], at.scope().item("{i}"), bad) }
       invariant items.size == index and bad.size >= (old bad).size
       invariant if bad.size == (old bad).size {
@@ -247,11 +252,11 @@ List<T: Measured> is Measured {
 
       // Pruning would remove these, which only a user's large types need (test/releases.sh).
       invariant if at.is_still() { identical(items[..], self[..index]) }
-      invariant if not is_wide(self, at.scope()) and bad.size == (old bad).size {
+      invariant if not has_large_type(self, at.scope()) and bad.size == (old bad).size {
         every i in 0..index { self[i].converts_to(items[i], at.scope().item("{i}")) }
       }
 
-      invariant if not is_wide(self, at.scope())
+      invariant if not has_large_type(self, at.scope())
           and at.is_still()
           and is_in_range(self, at.scope()) {
         bad.size == (old bad).size
@@ -286,8 +291,8 @@ Array<T: Measured, n> is Measured {
     items.reserve(n)
     for index, item in self {
       // The prover can guess these, but not for every user's type.
-      invariant is_wide(self, at.scope()) or is_fair(self, at.scope(), old bad, bad)
-      invariant is_wide(self, at.scope())
+      invariant has_large_type(self, at.scope()) or is_fair(self, at.scope(), old bad, bad)
+      invariant has_large_type(self, at.scope())
         or every i in 0..index { reports_all(self[i], at.scope().item("{i}"), bad) }
       invariant items.size == index and bad.size >= (old bad).size
       invariant if bad.size == (old bad).size {
@@ -295,7 +300,7 @@ Array<T: Measured, n> is Measured {
       }
 
       // Until something is reported, each item so far has its right answer.
-      invariant if not is_wide(self, at.scope()) and bad.size == (old bad).size {
+      invariant if not has_large_type(self, at.scope()) and bad.size == (old bad).size {
         every i in 0..index { self[i].converts_to(items[i], at.scope().item("{i}")) }
       }
 
@@ -355,7 +360,7 @@ Map<K: Untouched + Key + Shown, V: Measured> is Measured {
         }
       }
 
-      invariant if not is_wide(self, at.scope()) and bad.size == (old bad).size {
+      invariant if not has_large_type(self, at.scope()) and bad.size == (old bad).size {
         every done, before in self {
           _rest.has(done)
             or (entries.get(done) is some(after)
@@ -363,8 +368,8 @@ Map<K: Untouched + Key + Shown, V: Measured> is Measured {
         }
       }
 
-      invariant is_wide(self, at.scope()) or is_fair(self, at.scope(), old bad, bad)
-      invariant is_wide(self, at.scope()) or every done, before in self {
+      invariant has_large_type(self, at.scope()) or is_fair(self, at.scope(), old bad, bad)
+      invariant has_large_type(self, at.scope()) or every done, before in self {
         _rest.has(done) or reports_all(before, at.scope().item(label_of(done)), bad)
       }
 
@@ -406,7 +411,7 @@ every tuple type is Measured {
 
   fn converted(self, at: Spot, edit bad: List<BadValue>) -> Self {
     // Without this, the prover gives up on a very wide one before it looks inside `contains`.
-    prove if Self.facts.size > max_fields { is_wide(self, at.scope()) }
+    prove if Self.facts.size > max_fields { has_large_type(self, at.scope()) }
 
     Self { for part<F> => self[part].converted(at.position(part.index), edit bad) } catch _ {
       panic("a tuple has no rules")
@@ -434,7 +439,7 @@ every tuple type is Measured {
   spec fn contains(self, scope: Scope, search: Search) -> Bool {
     opaque
 
-    if search is :wide_record and Self.facts.size > max_fields { return true }
+    if search is :large_type and Self.facts.size > max_fields { return true }
     for part<F> in Self {
       if self[part].contains(scope.position(part.index), search) { return true }
     }
@@ -463,7 +468,7 @@ every record of Measured is Measured {
 
   fn converted(self, at: Spot, edit bad: List<BadValue>) -> Self {
     // Without this, the prover gives up on a very wide one before it looks inside `contains`.
-    prove if Self.facts.size > max_fields { is_wide(self, at.scope()) }
+    prove if Self.facts.size > max_fields { has_large_type(self, at.scope()) }
 
     earlier = bad.size
     Self {
@@ -496,7 +501,7 @@ every record of Measured is Measured {
   spec fn contains(self, scope: Scope, search: Search) -> Bool {
     opaque
 
-    if search is :wide_record and Self.facts.size > max_fields { return true }
+    if search is :large_type and Self.facts.size > max_fields { return true }
     for part<F> in Self {
       if self[part].contains(scope.field(part.name, part.note), search) { return true }
     }
@@ -575,7 +580,7 @@ every variant of Measured is Measured {
   }
 
   spec fn contains(self, scope: Scope, search: Search) -> Bool {
-    (search is :wide_record and values_in<Self> > max_values) or case_contains(self, scope, search)
+    (search is :large_type and values_in<Self> > max_values) or case_contains(self, scope, search)
   }
 
   // The test of size stays out of this, where the prover would be too slow to find it.
@@ -584,7 +589,7 @@ every variant of Measured is Measured {
 
     match value {
       for case(values) => {
-        if search is :wide_record and case.size > max_fields { return true }
+        if search is :large_type and case.size > max_fields { return true }
         for part<F> in case {
           if values[part].contains(
             scope.field(case.name, case.note).value(part.name, part.index, case.size),

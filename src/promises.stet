@@ -22,7 +22,7 @@ pub spec fn is_outside<N: Numeric>(number: N, route: Route, declared: Range) -> 
 
 spec fn is_past_by_a_lost_digit<N: Numeric>(number: N, route: Route, declared: Range) -> Bool {
   value = number.to_float()
-  changes_nothing(route)
+  has_one_unit(route)
     and ((declared.low == value and number.side_of_float() < 0)
       or (declared.high == value and number.side_of_float() > 0))
 }
@@ -104,7 +104,7 @@ pub spec fn is_rounded(stored: F64, value: F64, fraction: F64) -> Bool {
 
 spec fn margin(value: F64, route: Route, precision: Precision) -> F64 {
   storage = storage_error(precision)
-  error_at(value, route, if changes_nothing(route) { storage } else { storage + 1e-14 })
+  error_at(value, route, if has_one_unit(route) { storage } else { storage + 1e-14 })
 }
 
 spec fn storage_error(precision: Precision) -> F64 {
@@ -116,6 +116,7 @@ spec fn error_at(value: F64, route: Route, fraction: F64) -> F64 {
   fraction * (value.abs() + zeros) + 2e-15 * (route.for_values.shared() + route.for_range.shared())
 }
 
-spec fn changes_nothing(route: Route) -> Bool {
+// Whether the declared, source and target units are the same. The route may still have places.
+spec fn has_one_unit(route: Route) -> Bool {
   route.for_values is :unchanged and route.for_range is :unchanged
 }

@@ -15,11 +15,12 @@ pub data Route {
   for_range: Conversion,
   places: Places? = none,
 
-  // With places, this is the `for_range` of the route back to the source, if there is one.
+  // Takes the range to the source's unit, so that rounding can avoid a number that a conversion
+  // back would report. It's none without places, or if the two units are too far apart.
   for_range_back: Conversion? = none,
 }
 
-// Whether values are neither converted nor rounded.
+// Whether values are neither converted nor rounded. Their range may still be converted.
 pub spec fn Route.is_still(self) -> Bool { @for_values is :unchanged and @places is none }
 
 // The route of a count or a pure number.
@@ -52,9 +53,9 @@ fn Routes.put(edit self, unit: Unit, take route: Route) {
   if @goes_by_role(unit) { @by_role[unit] = route } else { @by_name[unit.name] = route }
 }
 
-pub spec fn change_nothing(routes: Routes) -> Bool {
-  (every _, route in routes.by_name { route.is_still() })
-    and every _, route in routes.by_role { route.is_still() }
+pub spec fn Routes.are_all_still(self) -> Bool {
+  (every _, route in @by_name { route.is_still() })
+    and every _, route in @by_role { route.is_still() }
 }
 
 // A unit's route, or none if it has none. These three ask the lookup afresh each time, so the
@@ -68,13 +69,13 @@ pub spec fn route_of(
 ) -> Route? {
   source_unit = try source.unit_for(unit)
   target_unit = try target.unit_for(unit)
-  rounds_to = if source == target { none } else { places }
+  used_places = if source == target { none } else { places }
   Route {
     target_unit: target_unit.name,
     for_values: try link_of(source_unit, target_unit, lookup),
     for_range: try link_of(unit, target_unit, lookup),
-    places: rounds_to,
-    for_range_back: if rounds_to is none { none } else { link_of(unit, source_unit, lookup) },
+    places: used_places,
+    for_range_back: if used_places is none { none } else { link_of(unit, source_unit, lookup) },
   }
 }
 
@@ -104,7 +105,7 @@ pub fn plan(
   lookup: readonly fn(Str) -> Factor?,
   places: Places? = none,
 ) -> Routes fails Failure {
-  claim if succeeds and identical(source, target) { change_nothing(result) }
+  claim if succeeds and identical(source, target) { result.are_all_still() }
   claim succeeds
     == (found.undeclared.is_empty() and found.flawed.is_empty() and every field in found.declared {
       if field.declaration.unit is some(unit) {
@@ -123,7 +124,7 @@ pub fn plan(
   if not found.undeclared.is_empty() { fail :missing_units(found.undeclared) }
 
   // A record that's converted into its own system has to come back equal, so it isn't rounded.
-  rounds_to = if places is not none and source != target { places } else { none }
+  used_places = if places is not none and source != target { places } else { none }
 
   var answers = Answers(), bad = copy found.flawed
   var routes = Routes { has_roles: source.has_roles() or target.has_roles() }
@@ -147,7 +148,7 @@ pub fn plan(
     }
 
     unit = field.declaration.unit else continue
-    planned = route(unit, source, target, rounds_to, edit answers, lookup) catch problem {
+    planned = route(unit, source, target, used_places, edit answers, lookup) catch problem {
       bad.push(BadField { path: field.path, problem })
       continue
     }

@@ -52,14 +52,14 @@ pub spec type Search =
   | not_inside           // A number that isn't inside its range.
   | not_inside_at([u8])  // The same, with this path.
   | outside_at([u8])     // A number with this path that's outside its range and the margin.
-  | wide_record          // A record, a tuple, a case or a variant that's too large for the prover.
+  | large_type           // A record, a tuple, a case or a variant that's too large for the prover.
 
 pub spec fn Scope.finds<N: Numeric>(self, number: N, search: Search) -> Bool {
   match search {
     :not_inside => not promises.is_inside(number, @route, @range)
     :not_inside_at(path) => path == @path and not promises.is_inside(number, @route, @range)
     :outside_at(path) => path == @path and promises.is_outside(number, @route, @range)
-    :wide_record => false
+    :large_type => false
   }
 }
 

@@ -3,7 +3,7 @@
 import ./declaration { Declaration }
 import ./paths { add_field }
 import ./ranges { Range }
-import ./routes { Route, Routes, change_nothing, no_unit }
+import ./routes { Route, Routes, no_unit }
 import ./scope { Scope, bracketed, dotted }
 
 // A spot only borrows its parent, so no path is written out unless a value has to be reported.
@@ -21,7 +21,7 @@ type Step = root | field(Str) | position(Int) | item(Int) | key(Str)
 pub spec fn Spot.is_still(self) -> Bool {
   opaque
 
-  @route.is_still() and change_nothing(@routes)
+  @route.is_still() and @routes.are_all_still()
 }
 
 pub spec fn Spot.scope(self) -> Scope {
