@@ -1,7 +1,7 @@
 // Values that their fields can't hold once they're converted.
 
 import units { BadValue, Measured, as_declared, convert, si, unit, us_customary }
-import ./helpers { refusal, reported }
+import ./helpers { refusal, reported, reported_paths }
 
 data Leg { ends: (F64, F64), marks: List<F64?> }
 Leg is Measured { ends as unit(:length, "m"), marks as unit(:length, "m") }
@@ -22,7 +22,7 @@ Trace is Measured { wide as unit(:length, "nm"), narrow as unit(:length, "nm") }
 
 test "a value that would lose digits by being too near zero is reported" {
   trace = each(Trace { wide: 1e-320, narrow: 1e-37 }, Trace { wide: -1e-305, narrow: -3e-36 })
-  expect reported(() => convert(trace, as_declared, si)).map(bad => bad.path) == ["wide", "narrow"]
+  expect reported_paths(() => convert(trace, as_declared, si)) == ["wide", "narrow"]
   expect convert(trace, si, si) == trace
 }
 

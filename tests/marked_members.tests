@@ -2,6 +2,7 @@
 // worked out by hand.
 
 import units { Measured, Untouched, count, unit }
+import ./helpers { Verdict, verdict_on }
 
 data Bare<T> { inner: T }
 type Wrapped<T> = distinct T
@@ -37,63 +38,54 @@ Declared is Measured {
   gain as units.unitless
 }
 
-// The kind of refusal that a type gets, and the paths that it lists.
-data Verdict { kind: Text, paths: List<Text> }
-
-fn Verdict.under(self, step: Str) -> Verdict {
-  Verdict { ..self, paths: @paths.map(path => "{step}{path}") }
-}
-
-fn verdict_on<T: Measured>() -> Verdict {
-  units.check<T>() catch failure {
-    return match failure {
-      :missing_units(paths) => Verdict { kind: "missing", paths }
-      :bad_fields(fields) => Verdict { kind: "bad", paths: fields.map(field => field.path) }
-      :bad_values(_) => panic("a type has no values")
-    }
+// The verdict on a type that holds this one at `step`.
+fn under(step: Str, verdict: Verdict) -> Verdict {
+  match verdict {
+    :accepted => :accepted
+    :no_unit(paths) => :no_unit(paths.map(path => step + path))
+    :inside_mark(paths) => :inside_mark(paths.map(path => step + path))
+    :shared_unit(paths) => :shared_unit(paths.map(path => step + path))
   }
-
-  Verdict { kind: "accepted", paths: [] }
 }
 
 fn try_in_each_mark<T: Measured>(expected: Verdict) {
-  expect verdict_on<MarkedRecord<T>>() == expected.under("held")
-  expect verdict_on<MarkedVariant<T>>() == expected.under("held")
-  expect verdict_on<MarkedWrapper<T>>() == expected.under("[]")
+  expect verdict_on<MarkedRecord<T>>() == under("held", expected)
+  expect verdict_on<MarkedVariant<T>>() == under("held", expected)
+  expect verdict_on<MarkedWrapper<T>>() == under("[]", expected)
 
   // A type that has a line for Measured is walked by other code than one that hasn't.
-  expect verdict_on<MarkedRecord<Bare<T>>>() == expected.under("held.inner")
-  expect verdict_on<MarkedRecord<Lined<T>>>() == expected.under("held.inner")
+  expect verdict_on<MarkedRecord<Bare<T>>>() == under("held.inner", expected)
+  expect verdict_on<MarkedRecord<Lined<T>>>() == under("held.inner", expected)
 }
 
 fn try_in_each<T: Measured>(expected: Verdict) {
   try_in_each_mark<T>(expected)
   try_in_each_mark<T?>(expected)
-  try_in_each_mark<List<T>>(expected.under("[]"))
-  try_in_each_mark<[T; 2]>(expected.under("[]"))
-  try_in_each_mark<Map<Text, T>>(expected.under("[]"))
-  try_in_each_mark<(Bool, T)>(expected.under(".1"))
+  try_in_each_mark<List<T>>(under("[]", expected))
+  try_in_each_mark<[T; 2]>(under("[]", expected))
+  try_in_each_mark<Map<Text, T>>(under("[]", expected))
+  try_in_each_mark<(Bool, T)>(under(".1", expected))
   try_in_each_mark<Box<T>>(expected)
   try_in_each_mark<Frozen<T>>(expected)
   try_in_each_mark<Wrapped<T>>(expected)
-  try_in_each_mark<Choice<T>>(expected.under(".two.value"))
-  try_in_each_mark<MarkedRecord<T>>(expected.under(".held"))
+  try_in_each_mark<Choice<T>>(under(".two.value", expected))
+  try_in_each_mark<MarkedRecord<T>>(under(".held", expected))
 }
 
 test "a float or a Decimal with no declaration is listed, wherever it is inside a mark" {
-  try_in_each<Undeclared>(Verdict { kind: "missing", paths: [".wide", ".narrow", ".fee"] })
-  try_in_each<List<F64>>(Verdict { kind: "missing", paths: ["[]"] })
+  try_in_each<Undeclared>(:no_unit([".wide", ".narrow", ".fee"]))
+  try_in_each<List<F64>>(:no_unit(["[]"]))
 }
 
 test "a field with a unit or a range is listed, wherever it is inside a mark" {
-  try_in_each<Declared>(Verdict { kind: "bad", paths: [".depth", ".teeth", ".wells", ".ratio"] })
+  try_in_each<Declared>(:inside_mark([".depth", ".teeth", ".wells", ".ratio"]))
 }
 
 data Harmless { serial: Int, ph: Ph, label: Text, at: Moment, dips: Int, gain: F64 }
 Harmless is Measured { dips as count, gain as units.unitless }
 
 test "what the mark covers is accepted, wherever it is inside a mark" {
-  try_in_each<Harmless>(Verdict { kind: "accepted", paths: [] })
+  try_in_each<Harmless>(:accepted)
 }
 
 data Tray { wells: Int }
@@ -110,20 +102,20 @@ Numbered is Untouched
 
 test "the same goes for the collections that only a marked type can hold" {
   paths: List<Text> = ["all.queue[]", "all.heap[]", "all.set[]", "all.map.keys[]"]
-  expect verdict_on<Priced>() == Verdict { kind: "missing", paths }
-  expect verdict_on<Racked>() == Verdict { kind: "bad", paths: paths.map(path => "{path}.wells") }
-  expect verdict_on<Numbered>().kind == "accepted"
+  expect verdict_on<Priced>() == :no_unit(paths)
+  expect verdict_on<Racked>() == :inside_mark(paths.map(path => "{path}.wells"))
+  expect verdict_on<Numbered>() == :accepted
 }
 
 fn try_as_key<K: Untouched + Key + Shown>(expected: Verdict) {
-  expect verdict_on<Bare<Map<K, Text>>>() == expected.under("inner.keys[]")
-  expect verdict_on<Bare<Set<K>>>() == expected.under("inner[]")
+  expect verdict_on<Bare<Map<K, Text>>>() == under("inner.keys[]", expected)
+  expect verdict_on<Bare<Set<K>>>() == under("inner[]", expected)
 }
 
 test "the same goes for a marked key" {
-  try_as_key<MarkedRecord<Cents>>(Verdict { kind: "missing", paths: [".held"] })
-  try_as_key<MarkedRecord<Tray>>(Verdict { kind: "bad", paths: [".held.wells"] })
-  try_as_key<MarkedRecord<Int>>(Verdict { kind: "accepted", paths: [] })
+  try_as_key<MarkedRecord<Cents>>(:no_unit([".held"]))
+  try_as_key<MarkedRecord<Tray>>(:inside_mark([".held.wells"]))
+  try_as_key<MarkedRecord<Int>>(:accepted)
 }
 
 data Tree<T> { value: T, archive: MarkedWrapper<Tree<T>> }
@@ -132,21 +124,20 @@ data Yards { length: F64 }
 Yards is Measured { length as unit(:length, "yd") }
 
 test "the same goes for a type that contains itself through a mark" {
-  expect verdict_on<Tree<Yards>>() == Verdict { kind: "bad", paths: ["archive[].value.length"] }
-  expect verdict_on<Chain<Yards>>() == Verdict { kind: "bad", paths: ["1[].0.length"] }
+  expect verdict_on<Tree<Yards>>() == :inside_mark(["archive[].value.length"])
+  expect verdict_on<Chain<Yards>>() == :inside_mark(["1[].0.length"])
 
   // As in any other cycle, a field with no unit is listed once.
-  expect verdict_on<Tree<F64>>() == Verdict { kind: "missing", paths: ["value"] }
-  expect verdict_on<Chain<F64>>() == Verdict { kind: "missing", paths: ["0"] }
+  expect verdict_on<Tree<F64>>() == :no_unit(["value"])
+  expect verdict_on<Chain<F64>>() == :no_unit(["0"])
 }
 
 data InYards<T> { inner: T }
 InYards<T: Measured> is Measured { inner as unit(:length, "yd") }
 
 test "the same goes for a unit that reaches into a mark from outside" {
-  expect verdict_on<InYards<(F64, MarkedWrapper<F64>)>>()
-    == Verdict { kind: "bad", paths: ["inner.1[]"] }
-  expect verdict_on<InYards<(F64, MarkedWrapper<Int>, Ph)>>().kind == "accepted"
+  expect verdict_on<InYards<(F64, MarkedWrapper<F64>)>>() == :inside_mark(["inner.1[]"])
+  expect verdict_on<InYards<(F64, MarkedWrapper<Int>, Ph)>>() == :accepted
 }
 
 // These ten all contain each other, so there are about a million paths through them.
@@ -163,7 +154,7 @@ data KnotJ { rest: List<Knots> }
 type Knots = (KnotA, KnotB, KnotC, KnotD, KnotE, KnotF, KnotG, KnotH, KnotI, KnotJ)
 
 test "a marked type that hides nothing can have any number of paths" {
-  expect verdict_on<MarkedRecord<Knots>>().kind == "accepted"
+  expect verdict_on<MarkedRecord<Knots>>() == :accepted
 }
 
 data Hub<T> { spoke: Spoke<T>, value: T }
@@ -172,8 +163,9 @@ data Wheel { hub: Hub<F64>, spoke: Spoke<F64> }
 data Cart { store: MarkedRecord<(List<Cart>, Bare<F64>)>, load: Bare<F64> }
 
 test "a type that seemed harmless on one path is still walked on the next" {
-  expect verdict_on<MarkedRecord<Wheel>>().paths == ["held.hub.value", "held.spoke.hubs[].value"]
-  expect verdict_on<MarkedRecord<(Hub<Yards>, Spoke<Yards>)>>().paths
-    == ["held.0.value.length", "held.1.hubs[].value.length"]
-  expect verdict_on<Cart>().paths == ["store.held.1.inner", "load.inner"]
+  expect verdict_on<MarkedRecord<Wheel>>()
+    == :no_unit(["held.hub.value", "held.spoke.hubs[].value"])
+  expect verdict_on<MarkedRecord<(Hub<Yards>, Spoke<Yards>)>>()
+    == :inside_mark(["held.0.value.length", "held.1.hubs[].value.length"])
+  expect verdict_on<Cart>() == :no_unit(["store.held.1.inner", "load.inner"])
 }

@@ -1,7 +1,7 @@
 // Generated records, compared with a conversion that's written out by hand.
 
 import units { Measured, as_declared, convert, count, si, unit, us_customary }
-import ./helpers { reported }
+import ./helpers { reported, reported_paths }
 
 data Probe { label: Text, is_live: Bool, depth: F64?, temperatures: List<F64?> }
 
@@ -138,5 +138,5 @@ test "exactly the values outside the range are reported, in any system" (tenths:
   }
 
   target = each(as_declared, si, us_customary)
-  expect reported(() => convert(heat, as_declared, target)).map(bad => bad.path) == expected
+  expect reported_paths(() => convert(heat, as_declared, target)) == expected
 }

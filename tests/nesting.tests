@@ -1,7 +1,7 @@
 // Each kind of member inside each other kind, with the paths worked out by hand.
 
 import units { Measured, as_declared, convert, unit, us_customary }
-import ./helpers { reported }
+import ./helpers { reported_paths, verdict_on }
 
 data Bare<T> { inner: T }
 
@@ -10,15 +10,6 @@ Yards<T: Measured> is Measured { inner as unit(:length, "yd").at_most(4.0) }
 
 type Wrapped<T> = distinct T
 type Choice<T> = nothing | one(T) | two(flag: Bool, value: T)
-
-fn missing<T: Measured>() -> List<Text> {
-  units.check<T>() catch failure {
-    :missing_units(paths) = failure else panic("refused for another reason: {failure}")
-    return paths
-  }
-
-  []
-}
 
 // A number in some members, at 2 yd, at the same length in feet, and at a length that's too long.
 // `type_path` is how a refusal names its place, and `value_path` is how a report does.
@@ -37,16 +28,16 @@ fn Nest.inside<T, U>(self, type_step: Str, value_step: Str, wrap: fn(T) -> U) ->
 fn try_alone<T: Measured + Equal>(nest: Nest<T>) {
   // With no unit, the number is named, however its record is held.
   path = "inner{nest.type_path}"
-  expect missing<Bare<T>>() == [path]
-  expect missing<List<Bare<Bare<T>?>>>() == ["[].inner.{path}"]
-  expect missing<Choice<T>>() == ["one{nest.type_path}", "two.value{nest.type_path}"]
-  expect missing<Yards<(F64, Bare<T>)>>() == ["inner.1.{path}"]
+  expect verdict_on<Bare<T>>() == :no_unit([path])
+  expect verdict_on<List<Bare<Bare<T>?>>>() == :no_unit(["[].inner.{path}"])
+  expect verdict_on<Choice<T>>() == :no_unit(["one{nest.type_path}", "two.value{nest.type_path}"])
+  expect verdict_on<Yards<(F64, Bare<T>)>>() == :no_unit(["inner.1.{path}"])
 
   // With one, it's converted and held to its range.
-  expect missing<Bare<Yards<T>>>() == []
+  expect verdict_on<Bare<Yards<T>>>() == :accepted
   expect convert(Yards { inner: nest.yards }, as_declared, us_customary).inner == nest.feet
   wrong = Yards { inner: nest.too_long }
-  expect reported(() => convert(wrong, as_declared, us_customary)).map(bad => bad.path)
+  expect reported_paths(() => convert(wrong, as_declared, us_customary))
     == ["inner{nest.value_path}"]
 }
 

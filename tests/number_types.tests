@@ -1,7 +1,7 @@
 // Integers, Decimals and F32s.
 
 import units { BadValue, Measured, Range, as_declared, convert, count, si, unit, us_customary }
-import ./helpers { refusal, reported }
+import ./helpers { refusal, reported, reported_paths }
 
 type Hundredths = Decimal(2)
 type Dose = Decimal(3) where it >= 0
@@ -77,7 +77,7 @@ test "a range is exact for a number with more digits than a float has" {
     share: share + Share.units(step),
   }
 
-  expect reported(() => convert(long, si, us_customary)).map(bad => bad.path).join(" ")
+  expect reported_paths(() => convert(long, si, us_customary)).join(" ")
     == if inward < 0 { "total serial wide share" } else { "" }
 }
 
@@ -116,7 +116,7 @@ test "an integer converts if its result is whole and fits" {
   expect in_inches<i32>([-2]) == [-24] and in_inches<u32>([2]) == [24]
   expect in_inches<i128>([-2]) == [-24] and in_inches<u64>([2]) == [24]
   expect reported(() => in_inches<u8>([21, 22])) == [unfit("values[1]", 264.0)]
-  expect reported(() => in_inches<Int>([1 << 62])).map(bad => bad.path) == ["values[0]"]
+  expect reported_paths(() => in_inches<Int>([1 << 62])) == ["values[0]"]
 }
 
 test "an integer or a Decimal is never rounded to fit" {
@@ -228,6 +228,5 @@ test "an F32 at the end of its range survives a round trip" {
 
 test "an F32 that's past its range, or overflows, is reported" {
   sensor = Sensor { gap: 0.700001, heat: 0.5, span: 3e38 }
-  expect reported(() => convert(sensor, as_declared, us_customary)).map(bad => bad.path)
-    == ["gap", "span"]
+  expect reported_paths(() => convert(sensor, as_declared, us_customary)) == ["gap", "span"]
 }

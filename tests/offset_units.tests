@@ -1,7 +1,7 @@
 // Units of the caller's own whose zero isn't the base unit's.
 
 import units { Factor, Measured, as_declared, convert, si, unit }
-import ./helpers { reported }
+import ./helpers { reported_paths }
 
 data Water { heat: F64, setting: Int }
 
@@ -55,7 +55,7 @@ fn expect_agreement(gap: Int, lookup: readonly fn(Str) -> Factor?) {
 
   past = Gauge { ..at_end, level: F64(gap) - 1e-6 }
   for target in [source, as_declared] {
-    expect reported(() => convert(past, source, target, lookup)).map(bad => bad.path) == ["level"]
+    expect reported_paths(() => convert(past, source, target, lookup)) == ["level"]
   }
 }
 

@@ -2,7 +2,7 @@
 
 import time
 import units { Measured, Untouched, as_declared, convert, unit, us_customary }
-import ./helpers { refusal, reported }
+import ./helpers { refusal, reported_paths }
 
 type Shape =
   | point
@@ -23,7 +23,7 @@ fn group(size: F64, mass: F64) -> Shape {
 
 test "a variant keeps its case, and has its numbers converted" {
   expect convert(group(24.0, 8.0), as_declared, us_customary) == group(2.0, 0.5)
-  expect reported(() => convert(group(-1.0, -1.0), as_declared, us_customary)).map(bad => bad.path)
+  expect reported_paths(() => convert(group(-1.0, -1.0), as_declared, us_customary))
     == ["group[1].circle", "group[2].plate.height", "group[3].tagged.1"]
 }
 
@@ -55,7 +55,7 @@ fn rooms(hall: F64, cellar: F64) -> Rooms {
 test "a map keeps its keys in their order" {
   heights = convert(rooms(4.0, 2.0), as_declared, us_customary).heights
   expect heights.keys() == ["hall", "cellar"] and heights.values() == [12.0, 6.0]
-  expect reported(() => convert(rooms(1.0, 5.0), as_declared, us_customary)).map(bad => bad.path)
+  expect reported_paths(() => convert(rooms(1.0, 5.0), as_declared, us_customary))
     == ["heights[cellar]"]
 }
 

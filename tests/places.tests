@@ -1,7 +1,7 @@
 // Conversions that are given a number of decimal places.
 
 import units { Measured, Places, System, as_declared, convert, count, si, unit, us_customary }
-import ./helpers { refusal, reported }
+import ./helpers { refusal, reported_paths }
 
 type Thousandths = Decimal(3)
 
@@ -273,8 +273,7 @@ test "a float that's too small for its new unit rounds to zero, unless it may be
   expect film.free.bits() == 0 and film.depth.bits() == 0
 
   wrong = Film { free: 0.0, depth: -tiny }
-  expect reported(() => convert(wrong, as_declared, si, places: 9)).map(bad => bad.path)
-    == ["depth"]
+  expect reported_paths(() => convert(wrong, as_declared, si, places: 9)) == ["depth"]
 }
 
 data Gap<N> { gap: N }

@@ -1,7 +1,7 @@
 // Declared ranges.
 
 import units { BadValue, Measured, Range, System, as_declared, convert, si, unit, us_customary }
-import ./helpers { reported }
+import ./helpers { reported, reported_paths }
 
 data Bath { depth: F64?, temperatures: List<F64>, ph: F64 = 7.0 }
 
@@ -48,8 +48,7 @@ test "where nothing is converted, the smallest step past an end is reported" {
 
 test "a value that isn't finite is outside a range with two ends" {
   bath = Bath { depth: each(F64.nan(), F64.infinity(), -F64.infinity()), temperatures: [] }
-  expect reported(() => convert(bath, as_declared, each(as_declared, si))).map(bad => bad.path)
-    == ["depth"]
+  expect reported_paths(() => convert(bath, as_declared, each(as_declared, si))) == ["depth"]
 }
 
 // No F64 can hold these ends in feet.
@@ -66,7 +65,7 @@ test "an end that overflows or vanishes still keeps out the infinities and zero"
   target = each(as_declared, si, us_customary)
   finite = each(F64.infinity(), -F64.infinity())
   wrong = Extreme { finite, above_zero: 0.0, below_zero: 0.0 }
-  expect reported(() => convert(wrong, source, target)).map(bad => bad.path)
+  expect reported_paths(() => convert(wrong, source, target))
     == ["finite", "above_zero", "below_zero"]
   fine = Extreme { finite: 1e307, above_zero: 1e-300, below_zero: -1e-300 }
   expect convert(fine, source, target) succeeds
@@ -111,7 +110,7 @@ test "a value just past the end of its range is reported in every system" {
     Awkward { length: 0.1 - 1e-13, cold: 0.001 - 1e-10, thaw: 0.1 - 1e-10 },
     Awkward { length: 100.3 + 1e-10, cold: 255.37 + 1e-10, thaw: 32.01 + 1e-10 },
   )
-  expect reported(() => convert(past, as_declared, each(systems()))).map(bad => bad.path)
+  expect reported_paths(() => convert(past, as_declared, each(systems())))
     == ["length", "cold", "thaw"]
 }
 
@@ -135,6 +134,5 @@ test "each field of a wide record has its own unit and range" {
   expect convert(wide, as_declared, us_customary)
     == Wide { ..wide, a: 3.0, b: 0.5, c: 5280.0, d: 0.25, g: 120.0, h: 7200.0, i: 32.0, j: [12.0] }
   wrong = Wide { ..wide, a: 2.0, i: -1.0, j: [2.0, 5.0] }
-  expect reported(() => convert(wrong, as_declared, us_customary)).map(bad => bad.path)
-    == ["a", "i", "j[1]"]
+  expect reported_paths(() => convert(wrong, as_declared, us_customary)) == ["a", "i", "j[1]"]
 }

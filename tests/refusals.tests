@@ -1,6 +1,7 @@
 // Which types are refused, and which paths a refusal names.
 
 import units { Measured, unit }
+import ./helpers { refusal }
 
 data Declared { name: Text, depth: F64, spare: F64?, trace: List<[F64; 2]>, ph: F64 }
 
@@ -83,13 +84,8 @@ Misspelled is Measured {
 }
 
 test "each unit has to exist, and to measure its field's dimension" {
-  expect message_of<Misspelled>()
+  expect refusal(() => units.check<Misspelled>())
     == "depth: there's no unit called meter; rise: degC measures temperature, not temperature difference"
-}
-
-fn message_of<T: Measured>() -> Text {
-  units.check<T>() catch failure { return "{failure}" }
-  "accepted"
 }
 
 type Positive = F64 where it > 0.0
@@ -111,7 +107,7 @@ Misplaced is Measured {
 }
 
 test "a declaration that would be ignored is refused" {
-  expect message_of<Misplaced>()
+  expect refusal(() => units.check<Misplaced>())
     == "label: its declaration applies to no number; inner: its declaration applies to no number"
 }
 
@@ -119,7 +115,8 @@ data Skipping { name: Text, remark: Text = "" }
 Skipping is Measured { skip remark }
 
 test "a skipped field is refused, since it would be reset" {
-  expect message_of<List<Skipping>>() == "[].remark: a skipped field would lose its value"
+  expect refusal(() => units.check<List<Skipping>>())
+    == "[].remark: a skipped field would lose its value"
 }
 
 data Link { next: Box<(F64, Link)>? }

@@ -1,7 +1,7 @@
 // A whole number that shares a unit's declaration with a float or a Decimal may be a count.
 
 import units { Measured, Untouched, as_declared, convert, list_units, si, unit }
-import ./helpers { refusal }
+import ./helpers { refusal, verdict_on }
 
 const millimetres = si.using(:length, "mm")
 const shared_unit = "a whole number can't share a unit with a float or a Decimal"
@@ -69,28 +69,18 @@ test "a declaration with no unit can reach both kinds of number" {
   expect convert(Pure { cut: (3, 1.5) }, as_declared, millimetres).cut == (3, 1.5)
 }
 
-// The paths that a type is refused for. Each has to be for sharing a unit.
-fn sharing<T: Measured>() -> List<Text> {
-  units.check<T>() catch failure {
-    :bad_fields(fields) = failure else panic("refused: {failure}")
-    expect fields.all(field => "{field.problem}" == shared_unit)
-    return fields.map(field => field.path)
-  }
-
-  []
-}
-
 data Counted<T> { cut: T }
 Counted<T: Measured> is Measured { cut as units.count.at_least(0.0) }
 
 // `path` leads from a `Whole` to its number. A `Fraction` has a float or a Decimal.
 fn try_side_by_side<Whole: Measured, Fraction: Measured>(path: Str) {
-  expect sharing<Step<Whole, Fraction>>() == ["cut.pieces{path}"]
-  expect sharing<Step<Fraction, Whole>>() == ["cut.length{path}"]
-  expect sharing<Metres<(Whole, Text, Fraction, Whole)>>() == ["cut.0{path}", "cut.3{path}"]
+  expect verdict_on<Step<Whole, Fraction>>() == :shared_unit(["cut.pieces{path}"])
+  expect verdict_on<Step<Fraction, Whole>>() == :shared_unit(["cut.length{path}"])
+  expect verdict_on<Metres<(Whole, Text, Fraction, Whole)>>()
+    == :shared_unit(["cut.0{path}", "cut.3{path}"])
 
-  expect sharing<(Step<Whole, Whole>, Step<Fraction, Fraction>)>().is_empty()
-  expect sharing<(Pure<(Whole, Fraction)>, Counted<(Whole, Fraction)>)>().is_empty()
+  expect verdict_on<(Step<Whole, Whole>, Step<Fraction, Fraction>)>() == :accepted
+  expect verdict_on<(Pure<(Whole, Fraction)>, Counted<(Whole, Fraction)>)>() == :accepted
 }
 
 type Hundredths = Decimal(2)
@@ -101,9 +91,9 @@ test "each kind of whole number is refused beside each kind of float or Decimal"
   try_side_by_side<Int, F32>("")
   try_side_by_side<Size, Hundredths>("")
   try_side_by_side<Int, Ones>("")
-  expect sharing<Metres<(F64, i8, i16, i32, i128, u8, u16, u32, u64)>>()
-    == List.filled_by(8, index => "cut.{index + 1}")
-  expect sharing<Metres<(F64, F32, Hundredths, Ones)>>().is_empty()
+  expect verdict_on<Metres<(F64, i8, i16, i32, i128, u8, u16, u32, u64)>>()
+    == :shared_unit(List.filled_by(8, index => "cut.{index + 1}"))
+  expect verdict_on<Metres<(F64, F32, Hundredths, Ones)>>() == :accepted
 }
 
 type Wrapped<T> = distinct T
@@ -127,18 +117,18 @@ Tree is Measured {
 }
 
 test "a type that contains itself has each such number listed once" {
-  expect sharing<Metres<Chain>>() == ["cut[].0"]
-  expect sharing<Tree>() == ["knot.0"]
+  expect verdict_on<Metres<Chain>>() == :shared_unit(["cut[].0"])
+  expect verdict_on<Tree>() == :shared_unit(["knot.0"])
 }
 
 data Apart { teeth: Int, pitch: F64 }
 Apart is Measured { teeth as unit(:length, "m"), pitch as unit(:length, "m") }
 
 test "numbers that have declarations of their own don't share one" {
-  expect sharing<Apart>().is_empty()
-  expect sharing<(Step<Int, Metres<F64>>, Step<Metres<Int>, F64>)>().is_empty()
-  expect sharing<Metres<(Int, Apart, F64)>>() == ["cut.0"]
-  expect sharing<Metres<(F64, Step<Int, F64>)>>() == ["cut.1.cut.pieces"]
+  expect verdict_on<Apart>() == :accepted
+  expect verdict_on<(Step<Int, Metres<F64>>, Step<Metres<Int>, F64>)>() == :accepted
+  expect verdict_on<Metres<(Int, Apart, F64)>>() == :shared_unit(["cut.0"])
+  expect verdict_on<Metres<(F64, Step<Int, F64>)>>() == :shared_unit(["cut.1.cut.pieces"])
 }
 
 type Ph = distinct F64
@@ -154,7 +144,8 @@ fn ignored(path: Str, mark: Str) -> Text {
 }
 
 test "a marked number only counts if the declaration reaches it" {
-  expect sharing<(Step<Int, Ph>, Step<Sealed<Int>, F64>, Metres<Map<Pieces, F64>>)>().is_empty()
+  expect verdict_on<(Step<Int, Ph>, Step<Sealed<Int>, F64>, Metres<Map<Pieces, F64>>)>()
+    == :accepted
   expect refusal(() => units.check<Step<Int, Sealed<F64>>>())
     == "{ignored("cut.length[]", "Sealed")}; cut.pieces: {shared_unit}"
   expect refusal(() => units.check<Crate<Step<Int, F64>>>())
