@@ -1,6 +1,7 @@
 // Units that the caller adds.
 
 import units { BadField, Factor, Measured, as_declared, convert, si, unit }
+import ./workshop { Registry, ShopRegistry }
 
 table shop_units(name: Str) -> Factor? {
   "thou"  => Factor { dimension: :length, times: 254.0, over: 1e7 }
@@ -63,16 +64,6 @@ test "the lookup can read the caller's data, and comes before the built-in units
   metres =
     convert(feet, si.using(:length, "ft"), si, name => factors.get(name) else shop_units(name))
   expect metres.thickness == 1200.0
-}
-
-port Registry {
-  find(name: Str) readonly -> Factor?
-}
-
-type ShopRegistry {}
-
-ShopRegistry is Registry {
-  fn find(self, name: Str) -> Factor? { shop_units(name) }
 }
 
 test "the lookup is asked about each name once" with Registry = ShopRegistry {} {

@@ -5,7 +5,7 @@ import ./helpers { refusal, reported_paths }
 
 type Thousandths = Decimal(3)
 
-const shop = us_customary.using_role(:length, "bore", "in")
+const inch_bores = us_customary.using_role(:length, "bore", "in")
 const celsius = si.using(:temperature, "degC")
 
 data Job { bore: Thousandths, oven: Int, length: F64, ph: F64, passes: Int }
@@ -26,13 +26,13 @@ test "each measurement is rounded to the places that are asked for, or to its fi
     (Places(4), Job { ..job, bore: 1.181, oven: 70, length: 3.2808 }),
     (Places(0), Job { ..job, bore: 1.000, oven: 70, length: 3.0 }),
   )
-  expect convert(job, as_declared, shop, places: places) == expected
+  expect convert(job, as_declared, inch_bores, places: places) == expected
   jobs: List<Job> = [job, job]
-  expect convert(jobs, as_declared, shop, places: places) == [expected, expected]
+  expect convert(jobs, as_declared, inch_bores, places: places) == [expected, expected]
 }
 
 test "without places, nothing is rounded" {
-  expect refusal(() => convert(job, as_declared, shop))
+  expect refusal(() => convert(job, as_declared, inch_bores))
     == "bore: the field can't hold 1.1811023622047243; oven: the field can't hold 69.8"
 }
 
@@ -46,7 +46,7 @@ data Heats<N> { values: List<N> }
 Heats<N: Measured> is Measured { values as unit(:temperature, "K") }
 
 fn in_feet<N: Measured>(take values: List<N>, places: Places) -> List<N> fails units.Failure {
-  convert(Lengths { values }, as_declared, shop, places: places).values
+  convert(Lengths { values }, as_declared, inch_bores, places: places).values
 }
 
 // These stay in metres, though the two systems differ.
@@ -56,7 +56,7 @@ fn in_metres<N: Measured>(take values: List<N>, places: Places) -> List<N> fails
 
 test "a half goes to the even digit" {
   bores = Bores<F64> { values: [0.0635, 0.0636, 0.0889, -0.0635, 1.5875, 4.7625] }
-  expect convert(bores, as_declared, shop, places: 3).values
+  expect convert(bores, as_declared, inch_bores, places: 3).values
     == [0.002, 0.003, 0.004, -0.002, 0.062, 0.188]
 }
 
@@ -70,7 +70,7 @@ test "a half allows for the error that comes with a scale's zero" {
 
 test "a half allows for an F32's fewer digits" {
   bores = Bores<F32> { values: [0.0635, 0.0636, 0.0889, -0.0635, 1.5875, 4.7625] }
-  expect convert(bores, as_declared, shop, places: 3).values
+  expect convert(bores, as_declared, inch_bores, places: 3).values
     == [0.002, 0.003, 0.004, -0.002, 0.062, 0.188]
   expect convert(Heats<F32> { values: [293.3, 293.4] }, as_declared, celsius, places: 1).values
     == [20.2, 20.2]
@@ -102,10 +102,10 @@ data Oven { oven: u8 }
 Oven is Measured { oven as unit(:temperature, "degC") }
 
 test "a number that's still too large is refused, and its report isn't rounded" {
-  expect convert(Oven { oven: 124 }, as_declared, shop, places: 0).oven == 255
-  expect refusal(() => convert(Oven { oven: 150 }, as_declared, shop, places: 0))
+  expect convert(Oven { oven: 124 }, as_declared, inch_bores, places: 0).oven == 255
+  expect refusal(() => convert(Oven { oven: 150 }, as_declared, inch_bores, places: 0))
     == "oven: the field can't hold 302"
-  expect refusal(() => convert(Oven { oven: 126 }, as_declared, shop, places: 0))
+  expect refusal(() => convert(Oven { oven: 126 }, as_declared, inch_bores, places: 0))
     == "oven: the field can't hold 258.8"
   expect refusal(() => in_feet<F64>([1e308], 2)) == "values[0]: the field can't hold Infinity"
   expect refusal(() => in_feet<F32>([3e38], 2)).starts_with("values[0]: the field can't hold 9.8")
@@ -137,7 +137,7 @@ test "a measurement is rounded even if its own unit doesn't change" {
 
 test "a record that's converted into its own system isn't rounded" {
   odd = Job { ..job, bore: 30.125, length: 1.23456 }
-  system = each(as_declared, si, shop)
+  system = each(as_declared, si, inch_bores)
   expect convert(odd, system, system, places: 1) == odd
 
   one = System.of([(:length, "m"), (:temperature, "K")])
@@ -165,7 +165,7 @@ fn rig(length: F64, inner: Job) -> Rig {
 }
 
 test "measurements are rounded at any depth, and nothing else is" {
-  expect convert(rig(1.0, job), as_declared, shop, places: 1)
+  expect convert(rig(1.0, job), as_declared, inch_bores, places: 1)
     == rig(3.3, Job { ..job, bore: 1.2, oven: 70, length: 3.3 })
 }
 
@@ -180,16 +180,16 @@ data Bore { bore: F64 }
 Bore is Measured { bore as unit(:length, "mm").role("bore").between(25.4, 50.8) }
 
 test "a range is checked, and reported, before rounding" {
-  expect convert(Bore { bore: 40.0 }, as_declared, shop, places: 1).bore == 1.6
-  expect refusal(() => convert(Bore { bore: 82.55 }, as_declared, shop, places: 1))
+  expect convert(Bore { bore: 40.0 }, as_declared, inch_bores, places: 1).bore == 1.6
+  expect refusal(() => convert(Bore { bore: 82.55 }, as_declared, inch_bores, places: 1))
     == "bore: 3.25 in should be from 1 to 2 in"
-  expect refusal(() => convert(Bore { bore: 51.59375 }, as_declared, shop, places: 1))
+  expect refusal(() => convert(Bore { bore: 51.59375 }, as_declared, inch_bores, places: 1))
     == "bore: 2.03125 in should be from 1 to 2 in"
 }
 
 test "a value at an end that's a round number stays there" {
   (bore, expected) = each((25.4, 1.0), (25.5, 1.0), (50.7, 2.0), (50.8, 2.0))
-  expect convert(Bore { bore }, as_declared, shop, places: each(0, 1, 2)).bore == expected
+  expect convert(Bore { bore }, as_declared, inch_bores, places: each(0, 1, 2)).bore == expected
 }
 
 // In inches, these are from 1.024 to 1.969, from 1.1811 to 1.1831, and just 1.1811023622047243.
@@ -203,9 +203,9 @@ Fits<N: Measured> is Measured {
 
 // Whatever is returned has to be accepted on its way back.
 fn fitted<N: Measured>(fits: Fits<N>, places: Places) -> Fits<N> fails units.Failure {
-  converted = convert(fits, as_declared, shop, places: places)
-  expect convert(converted, shop, shop) succeeds
-  expect convert(converted, shop, as_declared, places: 9) succeeds
+  converted = convert(fits, as_declared, inch_bores, places: places)
+  expect convert(converted, inch_bores, inch_bores) succeeds
+  expect convert(converted, inch_bores, as_declared, places: 9) succeeds
   converted
 }
 
@@ -235,7 +235,7 @@ data Rail { length: F64 }
 Rail is Measured { length as unit(:length, "m").at_least(0.30000000000000004) }
 
 test "a rounded number gets no margin that its own system wouldn't give it" {
-  expect convert(Rail { length: 1.0 }, shop, as_declared, places: 1).length == 0.4
+  expect convert(Rail { length: 1.0 }, inch_bores, as_declared, places: 1).length == 0.4
 }
 
 test "an integer or a Decimal whose unit doesn't change is rounded exactly, however long it is" {

@@ -2,7 +2,7 @@
 
 import units { BadField, Factor, Measured, System, as_declared, convert, si, unit, us_customary }
 import ./helpers { refusal }
-import ./workshop { Hole, Shaft, shaft, shaft_a, shop, with_thou }
+import ./workshop { Hole, Registry, Shaft, ShopRegistry, shaft, shaft_a, shop, with_thou }
 
 fn is_close(a: F64, b: F64) -> Bool { (a - b).abs() <= 1e-14 * b.abs() }
 
@@ -118,16 +118,6 @@ test "a missing role is named, even if the other system has no unit for the fiel
     BadField { path: "bore", problem: :not_in_system(:length) },
     BadField { path: "wear", problem: :unknown_role(dimension: :length, role: "fine") },
   ])
-}
-
-port Registry {
-  find(name: Str) readonly -> Factor?
-}
-
-type ShopRegistry {}
-
-ShopRegistry is Registry {
-  fn find(self, name: Str) -> Factor? { with_thou(name) }
 }
 
 test "the lookup is asked about each name once, and not about an unused role's"

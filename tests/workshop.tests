@@ -1,4 +1,4 @@
-// A workshop's records and its system, for the tests of roles and of the list of units.
+// A workshop's records and its system, for the tests of roles, lookups and the list of units.
 
 import units { Factor, Measured, count, unit, us_customary }
 
@@ -31,3 +31,14 @@ pub fn shaft(length: F64, bores: (F64, F64), wear: F64) -> Shaft {
 }
 
 pub const shaft_a = shaft(3.048, (38.1, 25.4), 0.0508)
+
+// A lookup that goes through this port has its calls recorded.
+pub port Registry {
+  find(name: Str) readonly -> Factor?
+}
+
+pub data ShopRegistry {}
+
+pub ShopRegistry is Registry {
+  fn find(self, name: Str) -> Factor? { with_thou(name) }
+}
