@@ -64,3 +64,31 @@ test "a number converts back, however near a round number its range ends" (
     _ = round_trip(Heat { value: decimal }, own, source, target, 3)
   }
 }
+
+// In kelvin, the end of `melt` is within a conversion's error of 273.15. In degC, it isn't within
+// that of 0.
+data Weather { air: F32? = none, thaw: F32? = none, melt: F64? = none }
+
+Weather is Measured {
+  air as unit(:temperature, "degF").between(0.0, 100.0)
+  thaw as unit(:temperature, "degC").at_least(0.0)
+  melt as unit(:temperature, "degC").at_least(4e-12)
+}
+
+fn expect_in_kelvin(declared: Weather, places: Places, kelvin: Weather) {
+  expect convert(declared, as_declared, si, places: places) == kelvin
+  expect convert(kelvin, si, as_declared) succeeds
+}
+
+test "an F32 is rounded to a decimal that's in its range, and so converts back" {
+  expect_in_kelvin(Weather { air: 0.0 }, 4, Weather { air: 255.3723 })
+  expect_in_kelvin(Weather { air: 100.0 }, 4, Weather { air: 310.9277 })
+}
+
+test "an F32 at an end that's a round number stays there, though no F32 is that number" {
+  expect_in_kelvin(Weather { thaw: 0.0 }, 2, Weather { thaw: 273.15 })
+}
+
+test "an F64 isn't rounded to a number that only its target unit would accept" {
+  expect_in_kelvin(Weather { melt: 0.001 }, 2, Weather { melt: 273.16 })
+}

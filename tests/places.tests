@@ -316,29 +316,3 @@ Shim is Measured { width as unit(:length, "mm").at_most(50.0) }
 test "a value that would round past its only end still goes the other way" {
   expect convert(Shim { width: 50.0 }, as_declared, si.using(:length, "in"), places: 1).width == 1.9
 }
-
-data Weather { t: F32 }
-Weather is Measured { t as unit(:temperature, "degF").between(0.0, 100.0) }
-
-data Thaw { t: F32 }
-Thaw is Measured { t as unit(:temperature, "degC").at_least(0.0) }
-
-test "an F32 is rounded to a decimal that's in its range, and so converts back" {
-  (t, kelvin) = each((F32(0.0), F32(255.3723)), (F32(100.0), F32(310.9277)))
-  expect convert(Weather { t }, as_declared, si, places: 4).t == kelvin
-  expect convert(Weather { t: kelvin }, si, as_declared) succeeds
-}
-
-test "an F32 at an end that's a round number stays there, though no F32 is that number" {
-  expect convert(Thaw { t: 0.0 }, as_declared, si, places: 2).t == 273.15
-  expect convert(Thaw { t: 273.15 }, si, as_declared) succeeds
-}
-
-// In kelvin, this end is within a conversion's error of 273.15. In degC, it isn't within that of 0.
-data Melt { t: F64 }
-Melt is Measured { t as unit(:temperature, "degC").at_least(4e-12) }
-
-test "an F64 isn't rounded to a number that only its target unit would accept" {
-  expect convert(Melt { t: 0.001 }, as_declared, si, places: 2).t == 273.16
-  expect convert(Melt { t: 273.16 }, si, as_declared) succeeds
-}
