@@ -1,4 +1,4 @@
-// A workshop's records and its system, for the tests of roles, lookups and the list of units.
+// A workshop's records and its systems, which several files of tests share.
 
 import units { Factor, Measured, count, unit, us_customary }
 
@@ -22,7 +22,8 @@ pub table with_thou(name: Str) -> Factor? {
   else   => none
 }
 
-pub const shop = us_customary.using_role(:length, "bore", "in").using_role(:length, "fine", "thou")
+pub const inch_bores = us_customary.using_role(:length, "bore", "in")
+pub const shop = inch_bores.using_role(:length, "fine", "thou")
 
 // A shaft with two holes, of which only the first is worn.
 pub fn shaft(length: F64, bores: (F64, F64), wear: F64) -> Shaft {
