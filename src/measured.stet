@@ -250,7 +250,8 @@ List<T: Measured> is Measured {
         every i in 0..index { self[i].has_shape_of(items[i]) }
       }
 
-      // Pruning would remove these, which only a user's large types need (test/releases.sh).
+      // Pruning would remove these, which only a user's large types need
+      // (test/release_300_cases_and_512_floats.sh).
       invariant if at.is_still() { identical(items[..], self[..index]) }
       invariant if not has_large_type(self, at.scope()) and bad.size == (old bad).size {
         every i in 0..index { self[i].converts_to(items[i], at.scope().item("{i}")) }

@@ -2,14 +2,7 @@
 # Checks what a mark covers in a user's own package. Unlike the tests here, a user's line for
 # Untouched doesn't lend private fields unless it says so.
 set -eu
-
-package=$PWD
-folder=$(mktemp -d)
-trap 'rm -rf "$folder"' EXIT
-cd "$folder"
-stet new user tool empty
-cd user
-stet add "$package" lab/units
+. test/support/user_project.sh
 
 cat > src/main.stet <<'END'
 fn main() {}

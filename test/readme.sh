@@ -2,22 +2,14 @@
 # Runs each whole program in README.md as a user would. If a block of text comes next, that has to
 # be what the program prints.
 set -eu
-
-package=$PWD
-folder=$(mktemp -d)
-trap 'rm -rf "$folder"' EXIT
-cd "$folder"
+. test/support/user_project.sh
 
 awk '
-  /^```stet$/ { file = "example" ++n ".stet"; next }
-  /^```text$/ { file = "example" n ".out"; next }
+  /^```stet$/ { file = "../example" ++n ".stet"; next }
+  /^```text$/ { file = "../example" n ".out"; next }
   /^```$/ { file = "" }
   file { print > file }
 ' "$package/README.md"
-
-stet new user tool empty
-cd user
-stet add "$package" lab/units
 
 compared=0
 for example in $(grep -l '^fn main' ../example*.stet); do

@@ -1,21 +1,9 @@
 #!/bin/sh
 # A user's `stet prove` and `stet release` prove the claims of Measured again for each of their own
-# types. This checks that those proofs still go through for types far larger than proved.stet's.
+# types. This checks that those proofs still go through for a record of 240 fields, and for other
+# types that are far larger than proved.stet's.
 set -eu
-
-package=$PWD
-folder=$(mktemp -d)
-trap 'rm -rf "$folder"' EXIT
-cd "$folder"
-stet new user tool empty
-cd user
-stet add "$package" lab/units
-rm -f src/*.tests
-
-# Prints $2 once for each number up to $1, with that number in place of N.
-numbered() {
-  for n in $(seq "$1"); do echo "$2" | sed "s/N/$n/g"; done
-}
+. test/support/user_project.sh
 
 # Prints a record called $1, which has $2 groups of eight fields.
 record() {

@@ -1,21 +1,10 @@
 #!/bin/sh
 # A user's proofs have to go through for each kind of large type, inside each kind of member. The
-# claims about numbers cover Plain, Broad, Deep and Covered, and leave out the rest.
+# largest are a record of 480 fields, nests of 4,096 floats and variants of 300 cases. The claims
+# about numbers cover Plain, Broad, Deep and Covered, and leave out the rest.
+# It takes minutes, so run it by hand, from the top of the package.
 set -eu
-
-package=$PWD
-folder=$(mktemp -d)
-trap 'rm -rf "$folder"' EXIT
-cd "$folder"
-stet new user tool empty
-cd user
-stet add "$package" lab/units
-rm -f src/*.tests
-
-# Prints $2 once for each number up to $1, with that number in place of N.
-numbered() {
-  for n in $(seq "$1"); do echo "$2" | sed "s/N/$n/g"; done
-}
+. test/support/user_project.sh
 
 # Prints records that are called $1 and a level, from 0 to $3. Each has $2 fields of the level below,
 # or of floats.

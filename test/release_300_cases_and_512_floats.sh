@@ -1,20 +1,8 @@
 #!/bin/sh
-# Releases a user's program for a list of each of two large types, and checks what it prints.
+# Releases a user's program for a list of 300-case variants, and another for a list of 8 by 8 by 8
+# floats, and checks what they print.
 set -eu
-
-package=$PWD
-folder=$(mktemp -d)
-trap 'rm -rf "$folder"' EXIT
-cd "$folder"
-stet new user tool empty
-cd user
-stet add "$package" lab/units
-rm -f src/*.tests
-
-# Prints $2 once for each number up to $1, with that number in place of N.
-numbered() {
-  for n in $(seq "$1"); do echo "$2" | sed "s/N/$n/g"; done
-}
+. test/support/user_project.sh
 
 # The release of src/main.stet has to print $1.
 release() {
