@@ -1,6 +1,5 @@
 #!/bin/sh
-# Runs each whole program in README.md as a user would. If a block of text comes next, that has to
-# be what the program prints.
+# Runs each program in README.md as a user would. It has to print the block of text that comes next.
 set -eu
 . test/support/user_project.sh
 
@@ -11,14 +10,8 @@ awk '
   file { print > file }
 ' "$package/README.md"
 
-compared=0
-for example in $(grep -l '^fn main' ../example*.stet); do
+for example in ../example*.stet; do
   cp "$example" src/main.stet
   stet run > ../printed
-  if [ -f "${example%.stet}.out" ]; then
-    diff "${example%.stet}.out" ../printed
-    compared=$((compared + 1))
-  fi
+  diff "${example%.stet}.out" ../printed
 done
-
-[ "$compared" -gt 0 ]
