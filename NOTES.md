@@ -43,7 +43,7 @@ These hold whatever the units, the roles and the places.
 - Between two different systems, a measurement is rounded even if its own unit doesn't change. A float gets the float that's nearest to the rounded decimal, and a zero has no minus sign.
 - A range is checked before rounding, so a value outside it is reported even if it would round into it. Reports have unrounded numbers.
 - A number counts as half way if it's within the margin that a change of unit has. One that's so long that it's also within that margin of a rounded number just goes to the nearest. A Decimal whose unit doesn't change is rounded exactly, however long it is.
-- A number whose nearest rounded number doesn't fit its type is refused. If the nearest fits but is outside the range, the one on the value's other side is used, unless the nearest is zero. Otherwise the value gets the fewest extra places at which that works, up to its field's own, or 9 for a float. Failing that, it's converted as it would be without places. So with 0 places, 2 mm of at least 1 mm goes to 0.002 m, and is refused if it's an integer.
+- A number whose nearest rounded number doesn't fit its type is refused. If the nearest fits but is outside the range, the one on the value's other side is used. But if that nearest is zero, or both are outside, the value gets the fewest extra places at which this gives a number in range, up to its field's own, or 9 for a float. Failing that, it's converted as it would be without places. So with 0 places, 2 mm of at least 1 mm goes to 0.002 m, and is refused if it's an integer.
 - A rounded decimal only gets an F64's margin at the ends of its range, even in an F32's field. It counts as outside if a conversion back to the source would report it.
 
 ### Reports and the list of units
