@@ -188,7 +188,7 @@ every Numeric is Measured {
   // Without `inline`, a conversion takes 30% longer.
   inline fn converted(self, at: Spot, edit bad: List<BadValue>) -> Self {
     numbers.convert(self, at.route, at.range) catch problem {
-      bad.push(reports.of_number(self, at.route, at.path(), problem))
+      bad.push(reports.of_number(at, problem, @quote()))
       self
     }
   }

@@ -1,9 +1,8 @@
 // The report of one bad value: what it holds, how it quotes a number, and how it's worded.
 
-import hint
 import ./numeric { fits_a_float }
 import ./ranges { Range }
-import ./routes { Route }
+import ./spot { Spot }
 
 // The path has each index, as in `probes[2].depth`.
 pub data BadValue {
@@ -20,60 +19,53 @@ pub type ValueProblem =
   | breaks_rule(Text)  // The converted value doesn't meet this `where` or claim of its type.
 
 // Most numbers print as their F64 does. An F32 has fewer digits, and a long number may have more.
+pub type Quote = as_float | narrow(F32) | long(Text)
+
 pub trait Quoted {
-  shorter_float(self) -> F64? uses nothing { none }
-  long_digits(self) -> Text? uses nothing { none }
+  quote(self) -> Quote uses nothing { :as_float }
 }
 
 F32 is Quoted {
-  fn shorter_float(self) -> F64? { @shortest_f64() }
+  fn quote(self) -> Quote { :narrow(self) }
 }
 
 Int is Quoted {
-  fn long_digits(self) -> Text? { integer_digits(self) }
+  fn quote(self) -> Quote { integer_quote(self) }
 }
 
 u64 is Quoted {
-  fn long_digits(self) -> Text? { integer_digits(self) }
+  fn quote(self) -> Quote { integer_quote(self) }
 }
 
 i128 is Quoted {
-  fn long_digits(self) -> Text? { integer_digits(self) }
+  fn quote(self) -> Quote { integer_quote(self) }
 }
 
 every Decimal is Quoted {
-  fn long_digits(self) -> Text? {
-    if fits_a_float(@units) { none } else { @text().without_trailing_zeros() }
+  fn quote(self) -> Quote {
+    if fits_a_float(@units) { :as_float } else { :long(@text().without_trailing_zeros()) }
   }
 }
 
 every other type is Quoted {}
 
-fn integer_digits(number: i128) -> Text? {
-  if fits_a_float(number) { none } else { "{number}" }
+fn integer_quote(number: i128) -> Quote {
+  if fits_a_float(number) { :as_float } else { :long("{number}") }
 }
 
-// A number that's out of range in an unchanged unit is quoted as its own type has it.
-pub fn of_number<N: Quoted>(
-  number: N,
-  route: Route,
-  take path: Text,
-  take problem: ValueProblem,
-) -> BadValue {
-  hint.no_inline()  // If this is inlined, a list of good numbers can take twice as long.
-
-  match take problem {
-    :out_of_range(value, range, unit) if route.for_values is :unchanged => BadValue {
-      path,
-      problem: :out_of_range(value: number.shorter_float() else value, range: range, unit: unit),
-      digits: if number.long_digits() is some(digits) and digits != "{value}" {
-        digits
-      } else {
-        none
-      },
+// A number that's out of range in an unchanged unit is quoted as its own type has it. This isn't
+// generic, since a smaller copy would be inlined, and a list of F32s would take twice as long.
+pub fn of_number(at: Spot, take problem: ValueProblem, quote: Quote) -> BadValue {
+  var digits: Text? = none
+  if at.route.for_values is :unchanged and edit problem is :out_of_range(value, _, _) {
+    match quote {
+      :as_float => {}
+      :narrow(number) => value = number.shortest_f64()
+      :long(text) => if text != "{value}" { digits = text }
     }
-    other => BadValue { path, problem: other }
   }
+
+  BadValue { path: at.path(), problem, digits }
 }
 
 // What's wrong with the value, without its path.

@@ -1,6 +1,5 @@
 // Rounds one number to its route's places, without taking it out of its range.
 
-import hint
 import ./decimal_places { FieldPlaces, Way }
 import ./margins { accepted, rounding_slack }
 import ./numeric { Numeric }
@@ -107,8 +106,6 @@ inline fn can_round_to<N: Numeric>(
 // F64's margin, since storing it can use up an F32's. On a scale with an offset, the way back can
 // allow just half as much as the target does.
 fn is_accepted_both_ways(decimal: F64, route: Route, declared: Range, in_target: Range) -> Bool {
-  hint.no_inline()  // Few numbers get here, and inlining it makes all rounding up to 7% slower.
-
   if accepted(decimal, decimal, :unchanged, route.for_range, in_target) is none { return false }
   for_range = route.for_range_back else return true
   back = route.for_values.inverse()
