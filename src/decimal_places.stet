@@ -36,15 +36,17 @@ pub fn round(amount: F64, places: FieldPlaces, way: Way, margin: F64) -> F64 {
   below = whole * scale + steps.floor()
   excess = steps - steps.floor()
 
-  goes_up = match way {
-    :nearest if is_half_way(excess, margin * scale) => below.floor_mod(2.0) == 1.0
-    :nearest => excess > 0.5
-    :below => false
-    :above => excess > 0.0
+  // This is 0 or 1. Testing `excess > 0.5` instead can become a branch, which a processor can't
+  // predict for real readings, so that a list of them takes up to half as long again.
+  steps_up = match way {
+    :nearest if is_half_way(excess, margin * scale) => below.floor_mod(2.0)
+    :nearest => excess.round_half_even()
+    :below => 0.0
+    :above => excess.ceil()
   }
 
   // Adding 0 takes the minus sign off a zero.
-  (below + if goes_up { 1.0 } else { 0.0 }) / scale
+  (below + steps_up) / scale
 }
 
 // Both are in steps. A long number's margin may reach a whole step as well, and it could then be

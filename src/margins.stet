@@ -32,7 +32,9 @@ fn is_just_past_an_end<N: Numeric>(number: N, range: Range) -> Bool {
   value = number.to_float()
   if range.low != value and range.high != value { return false }
   side = number.side_of_float()
-  (range.low == value and side < 0) or (range.high == value and side > 0)
+
+  // With the side first, all of this compiles to nothing for a type whose side is always 0.
+  (side < 0 and range.low == value) or (side > 0 and range.high == value)
 }
 
 // This covers three conversions: the value's, the range's, and the one that the value came from.
