@@ -56,6 +56,7 @@ These hold whatever the units, the roles and the places.
 - The list of units has the paths and the order that a refusal for missing units would have, so a tuple has an entry for each number in it. It has counts and pure numbers, but nothing inside a mark. An entry has its field's dimension and role, even if the system has no roles.
 
 ### Time and size
+- No conversion, with or without places, takes longer by the clock than it does at commit fc70b66 on the same machine, beyond the noise between runs. Nor do my own proofs.
 - The build and each call do work for every path through the type, which is about 4 ms a call for 24,000 paths. Ten record types that all contain each other don't build. Paths inside a mark count only in the build, and only if the type is refused for what a mark hides.
 - A record that nests through a fixed-size array, or is refused for its type's own `where`, takes time by the square of its depth. The second takes about two minutes at 100,000 deep.
 - A value that's shared through `Frozen` is converted once for each use, and the results aren't shared.
